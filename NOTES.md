@@ -1,0 +1,20 @@
+# Notes
+
+## Open questions about the spec
+- "Halfway through the vow": is a supplied vow to be cut in half? We keep every word of it, and take
+  it as the part that she gets through. The built-in vows break off by themselves.
+- A station has "a one-sentence memory", but lines that share a place pass it at different times. We
+  give an interchange one sentence for each of its lines.
+
+## Rules that must always hold
+1. Every line is a journey: its memories are in order, and whatever carries the speck away from one
+   stop is what brings it to the next, until it reaches Ah.
+2. The lives never contradict each other. Nobody turns up before they're born, after they've died or
+   while they're at sea, nothing happens for the first time twice, and nobody visits a place that
+   has been demolished.
+3. Lines meet only at a place that both of their stories visit, and there they always do.
+4. Every name can be read: no track, station or other name touches it.
+5. The Pollen Line starts under the lime trees, at the first quarrel. The Dust Line starts in her
+   late father's wardrobe, and leaves by the borrowed jacket. One thin line leaves Ah, for Bless You.
+6. The fare zones give the whole vow, in order, and tighten toward Ah.
+7. The same seed and vow always give the same map.
