@@ -1,0 +1,154 @@
+// The people at the wedding, and the dates that every memory of them has to agree with.
+import random { Rng }
+import ./calendar { Month, date, month_of, year }
+import ./chance { one_of }
+
+// No name is in two rows, so that two people never share one. `age` is the usual age at the
+// wedding.
+pub table Role | age: Int | names: Str {
+  bride        | 32       | "Ada|Nell|Imogen|Priya|Marta|Hattie|Bronwen|Cleo|Thea|Maeve|Yasmin|Josie"
+  groom        | 33       | "Tom|Felix|Owen|Idris|Jonah|Rafi|Callum|Ned|Anton|Kit|Emeka|Hugh"
+  father       | 67       | "Walter|Desmond|Leonard|Gerald|Raymond|Clifford"
+  mother       | 63       | "Maureen|Sylvia|Pauline|Celia|Rosalind|Judith"
+  sister       | 37       | "Bea|Frances|Lottie|Gwen|Tamsin|Roz"
+  niece        | 6        | "Posy|Minnie|Wren|Tilly|Etta|Dot"
+  aunt         | 70       | "Vi|Maud|Connie|Hilda|Queenie|Zelda"
+  gran         | 85       | "Ivy|Pearl|Olive|Edie|Peg|Flo"
+  grandad      | 87       | "Alf|Stan|Wilf|Ernie|Sid|Len"
+  best_man     | 33       | "Barnaby|Dougal|Monty|Fergus|Otto|Lenny"
+  neighbour    | 74       | "Pike|Oduya|Tansy|Kowalski|Finch|Mehta"
+  dog          | 8        | "Biscuit|Admiral|Pickle|Bosun|Crumpet|Gravy"
+}
+
+pub data Life { name: Text, born: Month, died: Month? = none }
+
+pub data Family {
+  lives: List<Life>,  // One for each Role, in order.
+  surname: Text,      // The bride's.
+  groom_surname: Text,
+  met: Month,
+  quarrel: Month,
+  sailed: Month,  // The groom is at sea between this and `returned`.
+  returned: Month,
+  moved_in: Month,
+  adopted: Month,  // When they got the dog.
+  proposal: Month,
+  wedding: Month,
+}
+
+// The father spends this many months in the infirmary before he dies.
+const illness_months = 3
+
+// Nobody is in a memory until they can walk and talk.
+const infancy_months = 36
+
+pub fn invent(edit rng: Rng) -> Family {
+  wedding_year = rng.between(1986, 2026)
+  wedding = month_of(wedding_year, rng.between(5, 9))
+  quarrel = month_of(wedding_year - rng.between(7, 9), 7)  // Limes flower in July.
+  sailed = quarrel + rng.between(8, 16)
+  returned = sailed + rng.between(7, 10)
+  moved_in = returned + rng.between(3, 9)
+
+  var lives = List<Life>()
+  for role in Role.all {
+    name = one_of(edit rng, role.names)
+    leeway = min(role.age, 24)
+    born = wedding - role.age * 12 + rng.between(-leeway, leeway)
+    died: Month? = match role {
+      :father => quarrel + rng.between(26, 44)
+      :grandad if rng.chance(0.4) => wedding - rng.between(12, 30)
+      else => none
+    }
+
+    lives.push(Life { name, born, died })
+  }
+
+  Family {
+    lives,
+    surname: one_of(edit rng, "Ashby|Larkin|Pennywell|Marsh|Quill|Harkness|Nightingale|Rowntree"),
+    groom_surname: one_of(edit rng, "Bellamy|Cole|Dunmore|Fairley|Gosling|Tranter|Vance|Whitlock"),
+    met: quarrel - rng.between(5, 10),
+    quarrel,
+    sailed,
+    returned,
+    moved_in,
+    adopted: moved_in + rng.between(3, 12),
+    proposal: wedding - rng.between(10, 18),
+    wedding,
+  }
+}
+
+pub fn Family.life(self, role: Role) -> read Life { @lives[Int(role)] }
+
+pub fn Family.father_died(self) -> Month {
+  @life(:father).died else panic("the bride's father always dies before the wedding")
+}
+
+// What the family calls someone.
+pub fn Family.called(self, role: Role) -> Text {
+  name = @life(role).name
+  match role {
+    :father => "Father"
+    :mother => "Mother"
+    :aunt => "Aunt {name}"
+    :gran => "Nana {name}"
+    :grandad => "Grandad {name}"
+    :neighbour => "Mrs {name}"
+    :bride | :groom | :sister | :niece | :best_man | :dog => name
+  }
+}
+
+// Where someone is in a given month. Only those who are `about` can go around the town.
+pub type Whereabouts = not_yet | about | absent | ailing | late
+
+pub fn Family.whereabouts(self, role: Role, month: Month) -> Whereabouts {
+  life = @life(role)
+  if life.died is some(died) {
+    if month >= died { return :late }
+    if month >= died - illness_months { return :ailing }
+  }
+
+  if month < life.born + infancy_months { return :not_yet }
+  if role == :dog and month < @adopted { return :not_yet }
+  if role == :groom and @sailed < month < @returned { return :absent }
+  :about
+}
+
+fn Family.years(self, role: Role) -> Text {
+  life = @life(role)
+  if life.died is some(died) { "{year(life.born)}–{year(died)}" } else { "b. {year(life.born)}" }
+}
+
+pub data History { title: Text, text: Text }
+
+// A paragraph each about the couple and their two families.
+pub fn Family.histories(self) -> List<History> {
+  bride = @called(:bride)
+  groom = @called(:groom)
+  couple = [
+    "{bride} ({@years(:bride)}) and {groom} ({@years(:groom)}) met in {date(@met)}, and first",
+    "quarrelled in {date(@quarrel)}. He was at sea from {date(@sailed)} to {date(@returned)}.",
+    "They set up home in {date(@moved_in)}, got {@called(:dog)} the dog in {date(@adopted)},",
+    "and became engaged in {date(@proposal)}.",
+  ]
+
+  hers = [
+    "Father was {@life(:father).name} {@surname} ({@years(:father)}), who died in",
+    "{date(@father_died())}. Mother is {@life(:mother).name} ({@years(:mother)}), and",
+    "{@called(:aunt)} is his sister. {bride}'s sister {@called(:sister)} has a daughter,",
+    "{@called(:niece)} ({@years(:niece)}). {@called(:neighbour)} has always lived next door.",
+  ]
+
+  his = [
+    "{groom} was brought up by {@called(:gran)} ({@years(:gran)}) and {@called(:grandad)}",
+    "({@years(:grandad)}). He once lent a pencil to {@called(:best_man)}, who has been his best",
+    "friend ever since, and is now his best man.",
+  ]
+
+  [
+    History { title: "The couple", text: couple.join(" ") },
+    History { title: "The {@surname} family", text: hers.join(" ") },
+    History { title: "The {@groom_surname} family", text: his.join(" ") },
+  ]
+}
