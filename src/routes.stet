@@ -1,0 +1,104 @@
+// Searches the scenes for a set of journeys that can all be true at once.
+import random { Rng }
+import ./calendar { Month }
+import ./chance { shuffled }
+import ./family { Family }
+import ./journey { Journey, Speck, Stop }
+import ./scenes { Scene }
+import ./wording { are_true, mentions }
+
+const line_count = 5
+const min_interchanges = 3
+
+// What's wanted of the line that's being added to `earlier`.
+data Brief { family: read Family, earlier: [Journey], length: Int, must_meet: Bool }
+
+// Returns the journeys in an order in which each shares places only with those beside it, and at
+// most one with each. That lets them fan out around the terminus, with no crossing but at a
+// station. Returns none if the first lines leave nothing for the later ones.
+pub fn find(edit rng: Rng, family: Family) -> List<Journey>? {
+  others = Speck.all.filter(speck => speck is not :pollen | :dust)
+  specks = shuffled(edit rng, rng.sample(others, line_count - 2) + [Speck.pollen, Speck.dust])
+  var journeys = List<Journey>(), interchanges = 0
+  for speck in specks {
+    brief = Brief { family, earlier: journeys, length: rng.between(5, 6), must_meet: true }
+    meeting = if journeys.is_empty() { none } else { search(edit rng, brief, speck, none) }
+    if meeting is not none { interchanges += 1 }
+    found = try (meeting else search(edit rng, Brief { ..brief, must_meet: false }, speck, none))
+    journeys.push(found)
+  }
+
+  if interchanges < min_interchanges { return none }
+  journeys
+}
+
+// Tries every way of going on from `so_far`, in a random order.
+fn search(edit rng: Rng, brief: Brief, speck: Speck, so_far: Journey?) -> Journey? {
+  stops: [Stop] = if so_far is some(journey) { journey.stops } else { [] }
+  if so_far is some(journey) and stops.size == brief.length {
+    is_wanted = can_arrive(journey, brief.family) and (brief.has_met(stops) or not brief.must_meet)
+    return if is_wanted { journey } else { none }
+  }
+
+  carrier = so_far?.carrier()
+  onward = Scene.all.filter(scene => {
+    scene.from == carrier and (carrier is not none or scene.place == speck.source)
+  })
+
+  for scene in shuffled(edit rng, onward) {
+    if not brief.allows(stops, scene) { continue }
+    month = brief.choose_month(edit rng, stops, scene) else continue
+    stop = Stop { scene, month }
+    longer = if so_far is some(journey) { journey.then(stop) } else { Journey.begin(speck, stop) }
+    if longer is none { panic("the scene and its month were chosen to follow on") }
+    if search(edit rng, brief, speck, longer) is some(whole) { return whole }
+  }
+
+  none
+}
+
+// Whether the journey's last carrier can bring the speck to the wedding.
+pub fn can_arrive(journey: Journey, family: Family) -> Bool {
+  carrier = journey.carrier()
+  carrier.comes_to_wedding()
+    and are_true(mentions("{carrier.ride} {carrier.arrival}"), family, family.wedding)
+}
+
+// Two scenes can't both be told if they'd give one thing two histories, or one event two versions.
+pub fn clash(a: Scene, b: Scene) -> Bool {
+  a.to == b.to or (a.occasion == b.occasion and a.occasion.happens_once())
+}
+
+fn Brief.has_met(self, stops: [Stop]) -> Bool {
+  stops.any(stop => @earlier.any(other => other.visits(stop.scene.place)))
+}
+
+fn Brief.allows(self, stops: [Stop], scene: Scene) -> Bool {
+  if stops.any(stop => stop.scene.place == scene.place or clash(stop.scene, scene)) { return false }
+  if @earlier.any(other => other.stops.any(stop => clash(stop.scene, scene))) { return false }
+  for index, other in @earlier {
+    position = other.position_of(scene.place) else continue
+    if index != @earlier.size - 1 or @has_met(stops) { return false }
+
+    // The lines have to be about as far from Ah as each other, and not both about to arrive.
+    theirs = other.stops.size - position
+    ours = @length - stops.size
+    if (theirs - ours).abs() > 1 or theirs + ours == 2 { return false }
+  }
+
+  true
+}
+
+// Picks a month after the last stop's, and early enough to leave time for the stops to come.
+fn Brief.choose_month(self, edit rng: Rng, stops: [Stop], scene: Scene) -> Month? {
+  (first, last) = scene.occasion.span(@family)
+  start = if stops.last() is some(stop) { max(first, stop.month + 1) } else { first }
+  var months = List<Month>()
+  for month in start..=last {
+    if scene.fits(@family, month) { months.push(month) }
+  }
+
+  earliest = try months.first()
+  latest = earliest + (@family.wedding - earliest) * 3 / (2 * (@length - stops.size) + 1)
+  rng.choice(months.filter(month => month <= latest))
+}
