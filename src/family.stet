@@ -136,7 +136,7 @@ pub fn Family.histories(self) -> List<History> {
   hers = [
     "Father was {@life(:father).name} {@surname} ({@years(:father)}), who died in",
     "{date(@father_died())}. Mother is {@life(:mother).name} ({@years(:mother)}), and",
-    "{@called(:aunt)} is his sister. {bride}'s sister {@called(:sister)} has a daughter,",
+    "{@called(:aunt)} is his sister. {bride}’s sister {@called(:sister)} has a daughter,",
     "{@called(:niece)} ({@years(:niece)}). {@called(:neighbour)} has always lived next door.",
   ]
 

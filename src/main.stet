@@ -1,7 +1,7 @@
 import cli
 import io
 import random
-import ./family
+import ./story
 
 // Invents a town, and maps how every speck in one wedding sneeze got there.
 data Options {
@@ -18,8 +18,7 @@ fn main() -> u8 {
   options = cli.read<Options>("sneeze") catch e { return cli.report(e) }
   seed = options.seed else u64(Random.below(fresh_seeds))
   var rng = random.new(seed)
-  histories = family.invent(edit rng).histories()
-  output = histories.map(history => "{history.title}: {history.text}\n").join("")
+  output = story.invent(edit rng).text()
   io.save_or_print(options.out?.path(), add => add(output)) catch e {
     return io.report(1, "sneeze: {e}")
   }

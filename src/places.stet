@@ -17,7 +17,7 @@ pub table Place | names: Str                                 | successors: Str =
   cemetery      | "Yew Tree Cemetery|All Souls"
   chip_shop     | "Neptune Fish Bar|The Golden Haddock"      | "a dentist's|a ring road"
   cinema        | "The Regal|The Roxy|The Alhambra"          | "a supermarket|a car park"
-  common        | "Goose Common|Tinkers' Green"
+  common        | "Goose Common|Fiddlers' Green"
   dogs_home     | "The Dogs' Home|Waifs & Strays"            | "a cattery"
   dressmaker    | "Thimble Lane|Madame Odile's"              | "a bus lane"
   ferry         | "Ferry Steps|Chain Ferry"                  | "a notice about the ferry"

@@ -146,7 +146,7 @@ pub table Scene | place: Place | from: Carrier? | to: Carrier | occasion: Occasi
   bishop         | :vicarage      | :cat       | :hymn_book | :together   | :all_year | "[neighbour]'s cat was found asleep on the hymn books, leading a second life under the name of Bishop."
   lagoon         | :next_door     | :cat       | :jigsaw    | :together   | :all_year | "[neighbour] had all of Venice done except the sky when her cat lay down in the lagoon."
   warm_wash      | :launderette   | :cat       | :cardigan  | :together   | :all_year | "[bride] lifted [neighbour]'s cat out of the warm washing, and her cardigan came too."
-  final_warning  | :next_door     | :postbag   | :book      | :together   | :all_year | "The postman left the library's final warning with [neighbour], and [bride] used it to mark her place."
+  final_warning  | :next_door     | :postbag   | :book      | :together   | :all_year | "The postman left a final warning about the poems with [neighbour], and [bride] used it to mark her place."
   storm          | :bus_shelter   | :postbag   | :umbrella  | :together   | :all_year | "The postman sat out a storm under [mother]'s umbrella, and told her what was in everything."
   acceptances    | :flat          | :postbag   | :ribbon    | :engaged    | :all_year | "The postman brought sixty acceptances to forty invitations, and [bride] tied them up in blue ribbon."
   elbow          | :parish_hall   | :vicar     | :tin       | :together   | :all_year | "The vicar reached into [gran]'s cake tin up to the elbow, and was seen."

@@ -1,0 +1,131 @@
+// A town, its people, and the journeys of the specks through their past.
+import random { Rng }
+import ./calendar { Month, date, year }
+import ./chance { one_of, shuffled }
+import ./family { Family }
+import ./journey { Journey, Stop }
+import ./places { Place }
+import ./routes
+import ./wording
+
+pub data Closure { month: Month, successor: Text }
+pub data Station { name: Text, closure: Closure? = none }
+
+pub data Story {
+  town: Text,
+  family: Family,
+  journeys: List<Journey>,  // In the order that `routes.find` gives.
+  stations: Map<Place, Station>,
+  sneeze: Text,    // The memory at Ah.
+  blessing: Text,  // The memory at Bless You.
+}
+
+const sneezes = "[bride] breathed in, and went on breathing in.|[bride] stopped, and looked a long way up.|Everything that had ever happened to [bride] arrived at once."
+
+const blessings: List<Text> = [
+  "[groom] said it before the vicar could, and has been counting it as part of the vow ever since.",
+  "The whole church said it, and [mother] would swear that she heard [late father] among them.",
+  "[niece] said it first, loudly, and then explained about using a tissue.",
+  "The vicar said it, and being a professional, made it last the rest of their lives.",
+  "[gran] said it a moment early, having seen it coming for years.",
+]
+
+pub fn invent(edit rng: Rng) -> Story {
+  claim is_consistent(result)
+
+  household = family.invent(edit rng)
+  var found: List<Journey>? = none
+  while found is none { found = routes.find(edit rng, household) }
+  journeys = found else panic("the loop ends when they're found")
+
+  story = Story {
+    town: town_name(edit rng),
+    stations: name_stations(edit rng, journeys, household.wedding),
+    sneeze: wording.fill(one_of(edit rng, sneezes), household),
+    blessing: wording.fill(blessings[rng.below(blessings.size)], household),
+    family: household,
+    journeys,
+  }
+
+  if not is_consistent(story) { panic("the story contradicts itself") }
+  story
+}
+
+fn town_name(edit rng: Rng) -> Text {
+  start = one_of(edit rng, "Tickle|Snuffle|Nettle|Catkin|Tissing|Rheum|Sniffer|Teasel|Nostle")
+  end = one_of(edit rng, "ford|bridge|wick|mouth|by|ham|minster|thorpe")
+  "{start}{end}{one_of(edit rng, "|| Magna| Spa| Regis| St Mary")}"
+}
+
+// Names each place that's visited, and demolishes a few of them once the stories are done with
+// them.
+fn name_stations(edit rng: Rng, journeys: [Journey], wedding: Month) -> Map<Place, Station> {
+  var last_visits = Map<Place, Month>()
+  for stop in all_stops(journeys) {
+    edit last_visit = last_visits.get_or_insert(stop.scene.place, stop.month)
+    last_visit = max(last_visit, stop.month)
+  }
+
+  var stations = Map<Place, Station>(), to_close = rng.between(3, 5)
+  for place in shuffled(edit rng, last_visits.keys()) {
+    var station = Station { name: one_of(edit rng, place.names).replace("'", "’") }
+    soonest = last_visits[place] + 6
+    if to_close > 0 and place.can_be_demolished() and soonest < wedding {
+      successor = one_of(edit rng, place.successors).replace("'", "’")
+      station.closure = Closure { month: rng.between(soonest, wedding - 1), successor }
+      to_close -= 1
+    }
+
+    stations[place] = station
+  }
+
+  stations
+}
+
+fn all_stops(journeys: [Journey]) -> List<Stop> { journeys.flat_map(journey => journey.stops) }
+
+// Checks the whole story against the family's dates, the town's, and itself.
+pub fn is_consistent(story: Story) -> Bool {
+  stops = all_stops(story.journeys)
+  for i, stop in stops {
+    station = story.stations.get(stop.scene.place) else return false
+    if station.closure is some(closure) and closure.month <= stop.month { return false }
+    if stop.month >= story.family.wedding or not stop.scene.fits(story.family, stop.month) {
+      return false
+    }
+
+    if stops[..i].any(other => routes.clash(other.scene, stop.scene)) { return false }
+  }
+
+  story.journeys.all(journey => routes.can_arrive(journey, story.family))
+}
+
+// Fills in the names in a scene's or a carrier's words.
+pub fn Story.tell(self, template: Str) -> Text { wording.fill(template, @family) }
+
+// Pollen and Dust come first.
+pub fn Story.journeys_by_speck(self) -> List<Journey> {
+  @journeys.sorted_by(journey => Int(journey.speck))
+}
+
+pub fn Closure.notice(self) -> Text { "Demolished {year(@month)}, now {@successor}" }
+
+// The whole story as plain text.
+pub fn Story.text(self) -> Text {
+  var text = "All Lines to the Sneeze: {@town}, {date(@family.wedding)}\n"
+  for journey in @journeys_by_speck() {
+    text.add("\n{journey.speck.title} Line\n")
+    for stop in journey.stops {
+      station = @stations[stop.scene.place]
+      closed = if station.closure is some(closure) { " ({closure.notice()})" } else { "" }
+      text.add("  {station.name}, {date(stop.month)}{closed}\n")
+      text.add("    {@tell(stop.scene.memory)}\n    Onward {@tell(stop.scene.to.ride)}.\n")
+    }
+
+    text.add("  Ah\n    {@tell(journey.carrier().arrival)}\n")
+  }
+
+  text.add("\nAh\n  {@sneeze}\nBless You\n  {@blessing}\n")
+  for history in @family.histories() { text.add("\n{history.title}\n  {history.text}\n") }
+  text
+}

@@ -1,0 +1,71 @@
+import random
+import ./family { Role }
+
+fn story_of(seed: u32) -> Story {
+  var rng = random.new(seed)
+  invent(edit rng)
+}
+
+test "Pollen starts at the quarrel, and Dust in the wardrobe after the father has died" (
+  seed: u32,
+) {
+  story = story_of(seed)
+  [pollen, dust, _, _, _] = story.journeys_by_speck() else panic("there are five lines")
+  expect pollen.speck == :pollen and pollen.stops[0].scene.place == :limes
+  expect pollen.stops[0].month == story.family.quarrel
+  expect dust.speck == :dust and dust.stops[0].scene.place == :wardrobe
+  expect dust.stops[0].month >= story.family.father_died()
+  expect dust.stops[0].scene.to == :jacket
+}
+
+// This reads the finished sentences and the bare dates, and doesn't ask `fits` or `whereabouts`.
+test "nobody is in a memory that they couldn't have been in" (seed: u32) {
+  story = story_of(seed)
+  household = story.family
+  for Stop { scene, month } in all_stops(story.journeys) {
+    words = story.tell("{scene.memory} {scene.to.ride}")
+    expect not words.contains("[")
+    for role in Role.all {
+      if not words.contains(household.called(role)) { continue }
+      life = household.life(role)
+      is_dead = life.died is some(died) and died <= month
+      expect life.born < month
+      expect is_dead == scene.memory.contains("[late {role.name}]")
+      if role == :dog { expect household.adopted <= month }
+      if role == :groom {
+        expect (household.sailed < month < household.returned) == words.contains("at sea,")
+      }
+    }
+  }
+}
+
+test "some stations are closed, after their last memory and before the wedding" (seed: u32) {
+  story = story_of(seed)
+  expect story.stations.any((_, station) => station.closure is not none)
+  for stop in all_stops(story.journeys) {
+    closure = story.stations[stop.scene.place].closure else continue
+    expect stop.month < closure.month < story.family.wedding
+  }
+}
+
+test "the check finds each kind of contradiction" {
+  story = story_of(1)
+  expect is_consistent(story)
+
+  var demolished = copy story
+  demolished.stations[:limes].closure = Closure { month: story.family.quarrel, successor: "a road" }
+  expect not is_consistent(demolished)
+
+  var immortal = copy story
+  immortal.family.lives[Int(Role.father)].died = story.family.wedding
+  expect not is_consistent(immortal)
+
+  var repeated = copy story
+  repeated.journeys.push(story.journeys[0])
+  expect not is_consistent(repeated)
+
+  var stranded = copy story
+  first_stop = story.journeys_by_speck()[1].stops[0]
+  stranded.journeys = [Journey.begin(:dust, first_stop) else panic("Dust starts there")]
+  expect not is_consistent(stranded)
+}
