@@ -1,0 +1,129 @@
+// Measures and wraps text. The SVG pins each row to the width that's worked out here, so a name
+// keeps to its place even in a viewer that has none of these fonts.
+import unicode
+import unicode/wrapping
+
+pub type Face = sans | bold | italic
+
+// The widths of ' ' to '~' in Helvetica, Helvetica Bold and Times Italic, in thousandths of the
+// size.
+const sans_widths: [Int; 95] = [
+  278, 278, 355, 556, 556, 889, 667, 191, 333, 333, 389, 584, 278, 333, 278, 278, 556, 556, 556,
+  556, 556, 556, 556, 556, 556, 556, 278, 278, 584, 584, 584, 556, 1015, 667, 667, 722, 722, 667,
+  611, 778, 722, 278, 500, 667, 556, 833, 722, 778, 667, 778, 722, 667, 611, 722, 667, 944, 667,
+  667, 611, 278, 278, 278, 469, 556, 333, 556, 556, 500, 556, 556, 278, 556, 556, 222, 222, 500,
+  222, 833, 556, 556, 556, 556, 333, 500, 278, 556, 500, 722, 500, 500, 500, 334, 260, 334, 584,
+]
+
+const bold_widths: [Int; 95] = [
+  278, 333, 474, 556, 556, 889, 722, 238, 333, 333, 389, 584, 278, 333, 278, 278, 556, 556, 556,
+  556, 556, 556, 556, 556, 556, 556, 333, 333, 584, 584, 584, 611, 975, 722, 722, 722, 722, 667,
+  611, 778, 722, 278, 556, 722, 611, 833, 722, 778, 667, 778, 722, 667, 611, 722, 667, 944, 667,
+  667, 611, 333, 278, 333, 584, 556, 333, 556, 611, 556, 611, 556, 333, 611, 611, 278, 278, 556,
+  278, 889, 611, 611, 611, 611, 389, 556, 333, 611, 556, 778, 556, 556, 500, 389, 280, 389, 584,
+]
+
+const italic_widths: [Int; 95] = [
+  250, 333, 420, 500, 500, 833, 778, 214, 333, 333, 500, 675, 250, 333, 250, 278, 500, 500, 500,
+  500, 500, 500, 500, 500, 500, 500, 333, 333, 675, 675, 675, 500, 920, 611, 611, 667, 722, 611,
+  611, 722, 722, 333, 444, 667, 556, 833, 667, 722, 611, 722, 611, 500, 556, 722, 611, 833, 611,
+  556, 556, 389, 278, 389, 422, 500, 333, 500, 500, 444, 500, 444, 278, 500, 500, 278, 278, 444,
+  278, 722, 500, 500, 500, 500, 389, 389, 278, 500, 444, 667, 444, 444, 389, 400, 275, 400, 541,
+]
+
+fn Face.grapheme_width(self, grapheme: Str) -> Int {
+  // An accented letter is as wide as the letter under it.
+  base = unicode.nfd(grapheme.replace("’", "'").replace("·", ".").replace("–", "0"))[0]
+  if base < ' ' or base > '~' {
+    return if unicode.display_width(grapheme) > 1 { 1000 } else { 580 }
+  }
+
+  index = Int(base - ' ')
+  match self {
+    :sans => sans_widths[index]
+    :bold => bold_widths[index]
+    :italic => italic_widths[index]
+  }
+}
+
+// `tracking` is extra room after each letter, in thousandths of the size.
+pub data Style { face: Face, size: Int, colour: Text, tracking: Int = 0 }
+
+// In thousandths of a pixel.
+fn Style.exact_width(self, text: Str) -> Int {
+  var total = 0
+  for grapheme in unicode.graphemes(text) { total += @face.grapheme_width(grapheme) + @tracking }
+  total * @size
+}
+
+pub fn Style.width(self, text: Str) -> Int { @exact_width(text).ceil_div(1000) }
+
+// The height of a row, which has room for accents and descenders.
+pub fn Style.height(self) -> Int { (@size * 118).ceil_div(100) }
+
+// How far the baseline is below the top of a row.
+pub fn Style.ascent(self) -> Int { @size * 93 / 100 }
+
+// Breaks text at its spaces, and inside any word that's too wide for a row of its own.
+pub fn Style.wrap(self, text: Str, max_width: Int) -> List<Text> {
+  var rows = List<Text>()
+  for row in wrapping.at_spaces(text, F64(max_width * 1000), word => F64(@exact_width(word))) {
+    var piece = "", width = 0
+    for grapheme in unicode.graphemes(row) {
+      extra = @exact_width(grapheme)
+      if width + extra > max_width * 1000 and not piece.is_empty() {
+        rows.push(replace(edit piece, ""))
+        width = 0
+      }
+
+      piece.add(grapheme)
+      width += extra
+    }
+
+    if not piece.is_empty() { rows.push(piece) }
+  }
+
+  rows
+}
+
+// A row's `top` is measured from the top of its block. A `plate` is a colour to put behind it.
+pub data Row { text: Text, style: Style, top: Int, width: Int, plate: Text? = none }
+
+// Rows of text, one under another.
+pub type Block {
+  pub readonly rows: List<Row> = [],
+  pub readonly width: Int = 0,
+  pub readonly height: Int = 0,
+}
+
+pub fn Block.new() -> Block { Block {} }
+
+pub fn Block.of(text: Str, style: Style) -> Block {
+  var block = Block {}
+  block.add_row(text, style)
+  block
+}
+
+pub fn Block.add_row(edit self, text: Str, style: Style) {
+  width = style.width(text)
+  @rows.push(Row { text, style, top: @height, width })
+  @width = max(@width, width)
+  @height += style.height()
+}
+
+pub fn Block.add_wrapped(edit self, text: Str, style: Style, max_width: Int) {
+  for row in style.wrap(text, max_width) { @add_row(row, style) }
+}
+
+pub fn Block.add_space(edit self, height: Int) { @height += height }
+
+// How far a plate goes beyond its text, on each side.
+pub const plate_margin_x = 9
+pub const plate_margin_y = 3
+
+pub fn Block.add_plate(edit self, text: Str, style: Style, colour: Str) {
+  width = style.width(text) + 2 * plate_margin_x
+  @rows.push(Row { text, style, top: @height + plate_margin_y, width, plate: colour })
+  @width = max(@width, width)
+  @height += style.height() + 2 * plate_margin_y
+}
