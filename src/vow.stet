@@ -1,0 +1,72 @@
+// Splits a vow into the phrases that name the fare zones.
+import random { Rng }
+import unicode
+import ./family { Family }
+import ./wording
+
+pub type Phrases = List<Text> where it.size > 0
+
+// These break off halfway, where she does.
+const usual_vows: List<Text> = [
+  "I, [bride], take you, [groom], to have and to hold, from this day forward, for better, for worse, for richer, for poorer, in sickness and in—",
+  "I promise you, [groom], my mornings and my evenings, the warm side of the bed, the last word on Sundays, the truth when it will help, and all that I h—",
+  "Wherever you go, [groom], I will go too, by the long way if need be, in all weathers, with or without a ticket, until the very l—",
+  "I choose you, [groom], knowing what I know, with all your pockets, with all my relations, for as long as we both—",
+]
+
+pub fn usual(edit rng: Rng, family: Family) -> Phrases {
+  template = usual_vows[rng.below(usual_vows.size)]
+  phrases(wording.fill(template, family)) else panic("a built-in vow has words")
+}
+
+// A phrase with more words than this is more than a breath, and is divided evenly.
+const words_in_a_breath = 10
+
+// Returns none if the vow has no words. A vow with a | or a line break is split only at those.
+pub fn phrases(vow: Str) -> Phrases? {
+  marked = vow.replace("\n", "|").split('|').map(part => unicode.words(part).join(" "))
+  parts = marked.filter(part => not part.is_empty())
+  Phrases.of(if parts.size == 1 and not vow.contains("|") { punctuated(parts[0]) } else { parts })
+}
+
+fn punctuated(vow: Str) -> List<Text> {
+  var found = List<Text>()
+  for clause in clauses(vow) {
+    words = unicode.words(clause)
+
+    // A lone word after a comma is usually a name, as in "take you, Tom".
+    is_aside = words.size == 1 and clause.ends_with(",")
+    if is_aside and found.last() is some(before) and before.ends_with(",") {
+      found[found.size - 1].add(" {clause}")
+      continue
+    }
+
+    breaths = words.size.ceil_div(words_in_a_breath)
+    for i in 0..breaths {
+      found.push(words[words.size * i / breaths..words.size * (i + 1) / breaths].join(" "))
+    }
+  }
+
+  found
+}
+
+// Cuts after each pause, keeping any closing quotes or brackets with it.
+fn clauses(vow: Str) -> List<Text> {
+  var found = List<Text>(), clause = "", pause: Char? = none
+  for char in vow.chars {
+    is_pause = char is ',' | ';' | ':' | '.' | '!' | '?' | '…' | '—' | '،' or is_wide_pause(char)
+    is_closer = char is '"' | '\'' | ')' | '”' | '’' | '」'
+    if pause is some(mark) and not is_pause and not is_closer {
+      if char == ' ' or is_wide_pause(mark) { found.push(replace(edit clause, "")) }
+      pause = none
+    }
+
+    if is_pause { pause = char }
+    if char != ' ' or not clause.is_empty() { clause.push_char(char) }
+  }
+
+  found + [clause]
+}
+
+// Chinese and Japanese put no space after these.
+fn is_wide_pause(char: Char) -> Bool { char is '，' | '、' | '。' | '；' | '！' | '？' }

@@ -1,0 +1,27 @@
+fn split(vow: Str) -> Text { (phrases(vow) else panic("it has words")).join("/") }
+
+expect split("I, Ada, take you, Tom, for better; for worse.")
+  == "I, Ada,/take you, Tom,/for better;/for worse."
+
+expect split("He said “stay.” I stayed 1,000 days") == "He said “stay.”/I stayed 1,000 days"
+expect split("Mr. Cole, my dear | I do\nI do\r\n") == "Mr. Cole, my dear/I do/I do"
+expect split("a b c d e f g h i j k l") == "a b c d e f/g h i j k l"
+expect split("病める時も、健やかなる時も") == "病める時も、/健やかなる時も"
+expect split("Yes") == "Yes"
+expect phrases("") is none and phrases(" | \n\t") is none
+
+test "every word is kept, in order, and no phrase is blank" (words: List<Text>, marks: List<u8>) {
+  var vow = ""
+  for i, word in words {
+    separators: List<Text> = [" ", ", ", ". ", "、", "\n", "|"]
+    vow.add(word + separators[if marks.get(i) is some(mark) { Int(mark) % 6 } else { 0 }])
+  }
+
+  expected = unicode.words(vow.replace("|", " ")).join("")
+  if phrases(vow) is some(found) {
+    expect found.join("").replace(" ", "") == expected
+    expect found.all(phrase => not unicode.trim(phrase).is_empty())
+  } else {
+    expect expected.is_empty()
+  }
+}

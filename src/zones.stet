@@ -1,0 +1,65 @@
+// The fare zones: one ring for each phrase of the vow, with the last phrase around Ah.
+import ./ground
+import ./lettering { Block, Style }
+import ./vow { Phrases }
+
+// `inner` and `outer` are measured up the aisle from its end. `name` is written between them.
+pub data Zone { name: Block, inner: Int, outer: Int }
+
+// The length of the aisle. A long vow needs more, and then the rest of the map is enlarged to
+// match.
+pub const usual_depth = ground.half_height - ground.aisle_end
+
+const number_style = Style { face: :bold, size: 12, colour: "#8a7d66", tracking: 220 }
+const name_margin = 7
+
+// The outermost zone is at least about this much wider than it would be with no tightening.
+const least_spread = 30
+
+// Returns the zones from Ah outward.
+pub fn plan(phrases: Phrases) -> List<Zone> {
+  var names = List<Block>(), distance = 0
+  for index, phrase in phrases.reversed() {
+    size = 24 + min(2 * index, 16 * index / phrases.size)
+    var name = Block.of("ZONE {index + 1}", number_style)
+    style = Style { face: :italic, size, colour: "#5b4a33" }
+    name.add_wrapped(phrase, style, ground.aisle_width(distance))
+    distance += name.height
+    names.push(name)
+  }
+
+  depths = tightening(names.map(name => name.height + 2 * name_margin), usual_depth)
+  var zones = List<Zone>(), inner = 0
+  for index, name in names {
+    zones.push(Zone { name, inner, outer: inner + depths[index] })
+    inner += depths[index]
+  }
+
+  zones
+}
+
+// Returns a depth for each zone from Ah outward, given what each needs. They use up all of `room`.
+fn tightening(needs: [Int], room: Int) -> List<Int> {
+  claim result.size == needs.size
+  claim every i in 0..needs.size { result[i] >= needs[i] }
+  claim every i in 1..needs.size { result[i - 1] <= result[i] }
+
+  slack = room - widening(needs, 0).sum()
+  widening(needs, max(least_spread, (2 * (slack + needs.size)).ceil_div(needs.size + 1)))
+}
+
+// Gives each zone the most that it or any inside it needs, and a share of `spread` that grows
+// outward.
+fn widening(needs: [Int], spread: Size) -> List<Int> {
+  claim result.size == needs.size
+  claim every i in 0..needs.size { result[i] >= needs[i] }
+  claim every i in 1..needs.size { result[i - 1] <= result[i] }
+
+  var depths = List<Int>(), most = 0
+  for index, need in needs {
+    most = max(most, need)
+    depths.push(most + spread * (index + 1) / needs.size)
+  }
+
+  depths
+}

@@ -1,0 +1,26 @@
+import ./geometry { Point }
+
+test "the zones spell out the vow, tighten toward Ah, and keep their names in the aisle" (
+  lengths: List<u8>,
+) {
+  phrases = Phrases.of(lengths.map(length => "W{"o w".repeat(Int(length) % 40)}")) else return
+  zones = plan(phrases)
+  expect zones.size == phrases.size and zones[0].inner == 0
+  expect zones[zones.size - 1].outer >= usual_depth
+  for i, zone in zones {
+    expect zone.name.rows[1..].map(row => row.text).join(" ") == phrases[phrases.size - 1 - i]
+    expect zone.name.height < zone.outer - zone.inner
+    corner = Point { x: zone.name.width / 2, y: -ground.aisle_end - zone.inner }
+    expect corner.x <= ground.aisle.x.high and corner.x + corner.y <= ground.aisle.sum.high
+    if i > 0 {
+      expect zone.inner == zones[i - 1].outer
+      expect zone.outer - zone.inner >= zones[i - 1].outer - zones[i - 1].inner
+    }
+  }
+
+  if zones.size > 1 {
+    expect zones[zones.size - 1].outer - zones[zones.size - 1].inner > zones[0].outer
+  }
+}
+
+expect tightening([50, 80, 50], 100) == [60, 100, 110]
