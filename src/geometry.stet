@@ -31,7 +31,7 @@ pub fn bend(from: Point, to: Point, slants_first: Bool) -> Point {
   }
 }
 
-pub spec fn is_straight(a: Point, b: Point) -> Bool {
+pub fn is_straight(a: Point, b: Point) -> Bool {
   a.x == b.x or a.y == b.y or a.x + a.y == b.x + b.y or a.x - a.y == b.x - b.y
 }
 

@@ -1,0 +1,98 @@
+// The two rules of the drawing, as checks on bare shapes. The layout can be as clever as it likes,
+// since nothing is drawn until these have passed it.
+import ./geometry { Point, Shape, are_apart, is_straight }
+
+// The least room between a name and anything else. A track's shape is its middle line, so this has
+// to be more than half of a track's width.
+pub const name_room = 10
+
+// The least room between the middles of two tracks that don't share a station.
+const track_room = 20
+
+pub fn names_are_clear(names: [Shape], obstacles: [Shape]) -> Bool {
+  claim if result {
+    every name in names {
+      every obstacle in obstacles { are_apart(name, obstacle) }
+    }
+  }
+
+  claim if result {
+    every i in 0..names.size {
+      every j in 0..i { are_apart(names[i], names[j]) }
+    }
+  }
+
+  for i, name in names {
+    if not is_clear(name, obstacles) or not is_clear(name, names[..i]) { return false }
+  }
+
+  true
+}
+
+pub fn is_clear(name: Shape, obstacles: [Shape]) -> Bool {
+  claim if result {
+    every obstacle in obstacles { are_apart(name, obstacle) }
+  }
+
+  obstacles.all(obstacle => name.gap(obstacle) >= name_room)
+}
+
+// A straight piece of the track between two stations. `link` says which track.
+pub data Run { from: Point, to: Point, link: Size, stations: (Point, Point) }
+
+pub fn Run.shape(self) -> Shape { Shape.between(@from, @to) }
+
+spec fn Run.serves(self, point: Point) -> Bool { point == @stations.0 or point == @stations.1 }
+
+// Any point that's on both runs is a station of both.
+pub spec fn meet_properly(a: Run, b: Run) -> Bool {
+  every point: Point {
+    if a.shape().has(point) and b.shape().has(point) { a.serves(point) and b.serves(point) }
+  }
+}
+
+pub fn tracks_meet_only_at_stations(runs: [Run]) -> Bool {
+  claim if result {
+    every i in 0..runs.size {
+      every j in 0..i {
+        runs[i].link == runs[j].link or meet_properly(runs[i], runs[j])
+      }
+    }
+  }
+
+  for i, run in runs {
+    if not runs[..i].all(other => run.link == other.link or run.keeps_off(other)) { return false }
+  }
+
+  true
+}
+
+pub fn Run.keeps_off(self, other: Run) -> Bool {
+  claim if result { meet_properly(self, other) }
+
+  @shape().gap(other.shape()) >= track_room
+    or @parts_at(@stations.0, other)
+    or @parts_at(@stations.1, other)
+}
+
+// Whether both runs serve this station, and leave it in different directions.
+fn Run.parts_at(self, station: Point, other: Run) -> Bool {
+  claim if result {
+    every point: Point {
+      if @shape().has(point) and other.shape().has(point) {
+        point == station and other.serves(point)
+      }
+    }
+  }
+
+  if station != other.stations.0 and station != other.stations.1 { return false }
+  ours = @far_end(station) else return false
+  theirs = other.far_end(station) else return false
+  is_straight(station, ours)
+    and is_straight(station, theirs)
+    and station.heading(ours) != station.heading(theirs)
+}
+
+fn Run.far_end(self, end: Point) -> Point? {
+  if end == @from { @to } else if end == @to { @from } else { none }
+}

@@ -1,0 +1,27 @@
+fn at(x: Int, y: Int) -> Point { Point { x, y } }
+
+fn straight(link: Size, from: Point, to: Point) -> Run {
+  Run { from, to, link, stations: (from, to) }
+}
+
+test "a name has to be clear of tracks and of other names" {
+  name = Shape.box(at(0, 0), 100, 20)
+  expect names_are_clear([name], [Shape.between(at(0, 30), at(200, 30))])
+  expect not names_are_clear([name], [Shape.between(at(0, 29), at(200, 29))])
+  expect not names_are_clear([name], [Shape.between(at(-100, 150), at(150, -100))])
+  expect names_are_clear([name], [Shape.between(at(-50, 200), at(200, -50))])
+  expect not names_are_clear([name, Shape.box(at(105, 0), 100, 20)], [])
+}
+
+test "tracks can share a station, but can't cross, overlap or touch anywhere else" {
+  level = straight(0, at(0, 0), at(200, 0))
+  expect tracks_meet_only_at_stations([level, straight(1, at(100, 100), at(200, 0))])
+  expect tracks_meet_only_at_stations([level, straight(1, at(0, 40), at(200, 40))])
+  expect not tracks_meet_only_at_stations([level, straight(1, at(100, -50), at(100, 50))])
+  expect not tracks_meet_only_at_stations([level, straight(1, at(100, 0), at(200, 0))])
+  expect not tracks_meet_only_at_stations([level, straight(1, at(100, 0), at(100, 50))])
+
+  // This one only bends at the other's station.
+  passing = Run { from: at(200, 0), to: at(300, 0), link: 1, stations: (at(100, 100), at(300, 0)) }
+  expect not tracks_meet_only_at_stations([level, passing])
+}
