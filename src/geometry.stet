@@ -112,3 +112,12 @@ pub fn Shape.overhang(self, frame: Shape) -> Int {
   down = max(frame.y.low - @y.low, @y.high - frame.y.high)
   max(across, 0) + max(down, 0)
 }
+
+// A quick test that rules most pairs of shapes out.
+pub fn Shape.is_far_from(self, other: Shape, distance: Int) -> Bool {
+  @x.gap(other.x) >= distance or @y.gap(other.y) >= distance
+}
+
+pub fn Shape.centre(self) -> Point {
+  Point { x: (@x.low + @x.high) / 2, y: (@y.low + @y.high) / 2 }
+}

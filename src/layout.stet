@@ -1,0 +1,285 @@
+// Turns the sketch into a transit map by simulated annealing. It keeps nudging a station, moving a
+// label or flipping a bend, and takes any change for the better and fewer and fewer for the worse.
+import random { Rng }
+import ./clearance { Run }
+import ./geometry { Point, Shape, bend, origin }
+import ./ground
+import ./labels { Label, name_style }
+import ./network { Link, Network, terminus }
+
+// Where a label is, from its station. The cost is lowest where the name is nearest to the station.
+table Side   | is_east: Bool | cost: Int {
+  east       | true          | 0
+  west       | false         | 0
+  south_east | true          | 10
+  south_west | false         | 10
+  north_east | true          | 60
+  north_west | false         | 60
+}
+
+// Where a station and its label ended up.
+pub data Spot { at: Point, label: Shape, is_east: Bool }
+
+// There's a spot for each node. `runs` are in the order of the links, and of travel along each.
+pub data Layout { spots: List<Spot>, runs: List<Run> }
+
+// Stations stand on a grid of this pitch.
+const pitch = 40
+const moves = 40_000
+const first_temperature = 500.0
+const last_temperature = 8.0
+
+// What it costs to break a rule at all, and for each pixel that it's broken by.
+const breach_cost = 500
+const breach_cost_per_pixel = 10
+
+// Returns none if it couldn't find room for everything. Another try often will.
+pub fn arrange(edit rng: Rng, network: Network, labels: [Label]) -> Layout? {
+  var draft = Draft.new(network, labels)
+  for move in 0..moves {
+    cooled = (last_temperature / first_temperature).pow(F64(move) / F64(moves))
+    tolerance = -first_temperature * cooled * (1.0 - rng.float()).ln()
+    draft.try_move(edit rng, tolerance.to_int() else panic("a tolerance is a small number"))
+  }
+
+  if any node in 1..network.nodes.size { draft.breaches(draft.slots[node]) > 0 } { return none }
+  draft.finish()
+}
+
+// Something that takes up room. A straight link has nothing in the slot for its second run.
+type Kind = label(Size) | marker(Size) | run(Run) | aisle | nothing
+data Piece { kind: Kind, shape: Shape }
+
+const no_piece = Piece { kind: :nothing, shape: Shape.between(origin, origin) }
+
+type Draft {
+  network: read Network,
+  labels: [Label],
+  at: List<Point>,            // For each node.
+  sides: List<Side>,          // For each node.
+  slants_first: List<Bool>,   // For each link.
+  links_at: List<List<Int>>,  // For each node.
+  // Two for each node, then two for each link, and then those that never move.
+  pieces: List<Piece>,
+  slots: List<List<Int>>,  // For each node, the pieces that move with it.
+}
+
+fn label_slot(node: Int) -> Int { 2 * node }
+fn run_slot(network: Network, link: Int) -> Int { 2 * (network.nodes.size + link) }
+
+fn snapped(x: Int) -> Int { (x + pitch / 2).floor_div(pitch) * pitch }
+
+fn Draft.new(network: Network, labels: [Label]) -> Draft {
+  var links_at = List.filled(network.nodes.size, List<Int>())
+  var slots =
+    List.filled_by(network.nodes.size, node => List.filled_by(2, i => label_slot(node) + i))
+  for index, link in network.links {
+    for node in [link.from, link.to] {
+      links_at[node].push(index)
+      slots[node].extend([run_slot(network, index), run_slot(network, index) + 1])
+    }
+  }
+
+  var draft = Draft {
+    network,
+    labels,
+    at: network.nodes.map(node => Point { x: snapped(node.home.x), y: snapped(node.home.y) }),
+    sides: network.nodes.map(node => if node.home.x > 0 {
+      Side.south_east
+    } else {
+      Side.south_west
+    }),
+    slants_first: List.filled(network.links.size, true),
+    links_at,
+    pieces: List.filled(run_slot(network, network.links.size), no_piece),
+    slots,
+  }
+
+  draft.pieces.push(Piece { kind: :aisle, shape: ground.aisle })
+  for node in 0..network.nodes.size { draft.place(node) }
+  draft
+}
+
+// Brings a node's pieces up to date.
+fn Draft.place(edit self, node: Size) {
+  if node != terminus {
+    @pieces[label_slot(node)] = Piece { kind: :label(node), shape: @label_box(node) }
+  }
+
+  marker = Shape.disc(@at[node], @network.nodes[node].radius())
+  @pieces[label_slot(node) + 1] = Piece { kind: :marker(node), shape: marker }
+  for i in 0..@links_at[node].size {
+    link = @links_at[node][i]
+    (from, turn, to) = @route(link)
+    for half, (start, end) in [(from, turn), (turn, to)] {
+      run = Run { from: start, to: end, link, stations: (from, to) }
+      piece = if start == end { no_piece } else { Piece { kind: :run(run), shape: run.shape() } }
+      @pieces[run_slot(@network, link) + half] = piece
+    }
+  }
+}
+
+fn Draft.route(self, link: Int) -> (Point, Point, Point) {
+  from = @at[@network.links[link].from]
+  to = @at[@network.links[link].to]
+  (from, bend(from, to, @slants_first[link]), to)
+}
+
+fn Draft.label_box(self, node: Int) -> Shape {
+  label = @labels[node]
+  side = @sides[node]
+  radius = @network.nodes[node].radius()
+  (across, down) = match side {
+    :east | :west => (radius + 14, -label.name_top - name_style.height() / 2)
+    :south_east | :south_west => (radius + 4, radius + 4)
+    :north_east | :north_west => (radius + 4, -radius - 4 - label.block.height)
+  }
+
+  corner = @at[node].moved(if side.is_east { across } else { -across - label.block.width }, down)
+  Shape.box(corner, label.block.width, label.block.height)
+}
+
+// Changes something about one node, and undoes that if it costs more than `tolerance`.
+fn Draft.try_move(edit self, edit rng: Rng, tolerance: Int) {
+  node = rng.between(1, @at.size - 1)
+  link = @links_at[node][rng.below(@links_at[node].size)]
+  saved = (@at[node], @sides[node], @slants_first[link])
+  limit = @ugliness(node) + @breaches(@slots[node]) + tolerance
+
+  shifts = rng.chance(0.7)
+  if shifts {
+    stride = if rng.chance(0.25) { 4 } else { 1 }
+    dx = rng.between(-stride, stride)
+    dy = rng.between(-stride, stride)
+    @at[node] = @at[node].moved(dx * pitch, dy * pitch)
+  }
+
+  if rng.chance(if shifts { 0.3 } else { 0.8 }) {
+    @sides[node] = Side.all[rng.below(Side.all.size)]
+  }
+
+  if rng.chance(if shifts { 0.2 } else { 0.5 }) { @slants_first[link] = not @slants_first[link] }
+  @place(node)
+  ugliness = @ugliness(node)
+  if ugliness <= limit and ugliness + @breaches(@slots[node]) <= limit { return }
+
+  (at, side, slants_first) = saved
+  @at[node] = at
+  @sides[node] = side
+  @slants_first[link] = slants_first
+  @place(node)
+}
+
+fn breach(pixels: Int) -> Int {
+  if pixels > 0 { breach_cost + breach_cost_per_pixel * pixels } else { 0 }
+}
+
+// The cost of the rules that these pieces break.
+fn Draft.breaches(self, slots: [Int]) -> Int {
+  var cost = 0
+  for slot in slots {
+    piece = @pieces[slot]
+    if piece.kind is :nothing { continue }
+    cost += breach(piece.shape.overhang(ground.frame))
+    for index, other in @pieces {
+      if index == slot or piece.shape.is_far_from(other.shape, most_room) { continue }
+
+      // This pair has its turn the other way round.
+      if index < slot and slots.has(index) { continue }
+      cost += crowding(piece, other)
+    }
+  }
+
+  cost
+}
+
+// No two pieces need more room between them than this.
+const most_room = 60
+
+fn crowding(a: Piece, b: Piece) -> Int {
+  room = match (a.kind, b.kind) {
+    (:nothing, _) | (_, :nothing) => return 0
+    (:run(ours), :run(theirs)) => {
+      return if ours.link == theirs.link or ours.keeps_off(theirs) { 0 } else { 4 * breach_cost }
+    }
+    (:run(run), :marker(_)) => if ends_in(run, b.shape) { return 0 } else { 22 }
+    (:marker(_), :run(run)) => if ends_in(run, a.shape) { return 0 } else { 22 }
+    (:marker(_), :marker(_)) => most_room
+
+    // A label stands well off other stations, so that it's plain whose it is.
+    (:label(ours), :marker(theirs)) | (:marker(ours), :label(theirs)) => {
+      if ours == theirs { return 0 } else { 40 }
+    }
+    (:label(_), :label(_)) => 26
+    else => 16
+  }
+
+  breach(room - a.shape.gap(b.shape))
+}
+
+// Whether this marker is the station at which the run starts or ends.
+fn ends_in(run: Run, marker: Shape) -> Bool {
+  centre = marker.centre()
+  (centre == run.from and centre == run.stations.0)
+    or (centre == run.to and centre == run.stations.1)
+}
+
+// The cost of everything that's allowed but ugly, in the parts of the map that a node affects.
+fn Draft.ugliness(self, node: Int) -> Int {
+  astray = @at[node].distance(@network.nodes[node].home)
+  var cost = @sides[node].cost + astray * astray / 500
+  cost += 20 * max(ground.reach(@at[node]) - (ground.half_height - 30), 0)
+  for index, link in @network.links {
+    is_ours = link.from == node or link.to == node
+    if is_ours { cost += @link_cost(index, link) }
+    if link.next is some(next) and (is_ours or @network.links[next].to == node) {
+      cost += turn_cost(@last_heading(index), @first_heading(next))
+    }
+  }
+
+  cost
+}
+
+fn Draft.link_cost(self, index: Int, link: Link) -> Int {
+  (from, turn, to) = @route(index)
+  var cost = 3 * max(160 - from.distance(to), 0)
+  if turn != from and turn != to {
+    cost += if min(from.distance(turn), turn.distance(to)) < 2 * pitch { 130 } else { 70 }
+  }
+
+  if link.speck is not none { cost += breach(ground.reach(to) + 20 - ground.reach(from)) }
+  cost
+}
+
+fn Draft.first_heading(self, link: Int) -> Point {
+  (from, turn, to) = @route(link)
+  from.heading(if turn == from { to } else { turn })
+}
+
+fn Draft.last_heading(self, link: Int) -> Point {
+  (from, turn, to) = @route(link)
+  (if turn == to { from } else { turn }).heading(to)
+}
+
+// A line looks best going straight through a station, and worst doubling back.
+fn turn_cost(arriving: Point, leaving: Point) -> Int {
+  agreement = arriving.x * leaving.x + arriving.y * leaving.y
+  if arriving == leaving {
+    0
+  } else if agreement > 0 {
+    90
+  } else if agreement == 0 {
+    260
+  } else {
+    1200
+  }
+}
+
+fn Draft.finish(self) -> Layout {
+  Layout {
+    spots: List.filled_by(@at.size, node => {
+      Spot { at: @at[node], label: @label_box(node), is_east: @sides[node].is_east }
+    }),
+    runs: @pieces.filter_map(piece => if piece.kind is :run(run) { run } else { none }),
+  }
+}
