@@ -1,24 +1,43 @@
 import cli
 import io
 import random
-import ./story
+import ./chart
+import ./poster
+import ./vow
 
-// Invents a town, and maps how every speck in one wedding sneeze got there.
+// Invents a town, and draws a transit map, as SVG, of how every speck in one wedding sneeze got
+// there.
 data Options {
   seed: u64?,      // which town to invent (a new one each time, if this is left out)
+  vow: Text?,      // the vow, as far as she gets; its phrases become the fare zones
   out: cli.File?,  // save to this file, in place of printing
+  text: Bool,      // tell the story as plain text, in place of the map
 }
 
-Options is cli.Cli { seed as "-s --seed", out as "-o --out FILE" }
+Options is cli.Cli {
+  seed as "-s --seed", vow as "--vow WORDS", out as "-o --out FILE"
+}
 
 // A seed that's chosen for the user is short enough to copy from the map.
 const fresh_seeds = 1_000_000
 
 fn main() -> u8 {
   options = cli.read<Options>("sneeze") catch e { return cli.report(e) }
+  supplied = options.vow.map(words => vow.phrases(words))
+  if supplied is some(none) {
+    return cli.report(cli.invalid("sneeze", "--vow has no words"))
+  }
+
   seed = options.seed else u64(Random.below(fresh_seeds))
   var rng = random.new(seed)
-  output = story.invent(edit rng).text()
+  town = chart.invent(edit rng)
+  phrases = if supplied is some(some(given)) {
+    given
+  } else {
+    vow.usual(edit rng, town.story.family)
+  }
+
+  output = if options.text { town.story.text() } else { poster.render(town, phrases) }
   io.save_or_print(options.out?.path(), add => add(output)) catch e {
     return io.report(1, "sneeze: {e}")
   }

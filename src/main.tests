@@ -3,9 +3,11 @@ import server/scenarios { CommandResult, read_file, run_command }
 
 fn with_tool(scene: fn()) { scenarios.run(main, autostart: false, scene) }
 
-test "a seed always gives the same town, printed or saved" with scenarios {
+test "a seed always gives the same map, printed or saved" with scenarios {
+  set_time_limit(120s)
   with_tool(() => {
     printed = run_command("--seed 7").stdout
+    expect printed.starts_with("<svg ") and printed.ends_with("</svg>\n")
     expect run_command("--seed 7 --out map.svg") == CommandResult {}
     expect read_file("map.svg") == printed
     expect run_command("--seed 8").stdout != printed
@@ -15,6 +17,22 @@ test "a seed always gives the same town, printed or saved" with scenarios {
 test "mistakes are reported" with scenarios {
   with_tool(() => {
     expect run_command("--seed lime").exit_code == 2
+    expect run_command("--vow '  '").exit_code == 2
     expect run_command("--seed 1 --out nowhere/map.svg").exit_code == 1
+  })
+}
+
+test "a supplied vow names the zones, and can't add markup" with scenarios {
+  with_tool(() => {
+    map = run_command("--seed 7 --vow 'for <b>etter, or & worse'").stdout
+    expect map.contains(">for &lt;b&gt;etter,<") and map.contains(">or &amp; worse<")
+    expect map.contains(">ZONE 2<") and not map.contains(">ZONE 3<")
+  })
+}
+
+test "the story can be told as text" with scenarios {
+  with_tool(() => {
+    text = run_command("--seed 7 --text").stdout
+    expect text.contains("Dust Line\n  Father’s Wardrobe") and text.contains("Bless You")
   })
 }

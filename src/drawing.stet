@@ -1,0 +1,120 @@
+// Draws the map itself: zones, tracks, stations and their labels.
+import markup
+import ./chart { Chart }
+import ./clearance { Run }
+import ./geometry { Point, origin }
+import ./ground
+import ./labels { ink, memory_style }
+import ./lettering { Block, Style }
+import ./network { Link }
+import ./svg { paper }
+import ./zones { Zone }
+
+pub const track_width = 12
+pub const thin_track_width = 3
+
+// How much the zones' lettering has to shrink, against the rest of the map, to fit down the aisle.
+pub fn zone_scale(plan: [Zone]) -> F64 { F64(zones.usual_depth) / F64(plan[plan.size - 1].outer) }
+
+pub fn map(chart: Chart, plan: [Zone]) -> Html {
+  tracks = List.filled_by(chart.network.links.size, link => track(chart, link))
+  stations = List.filled_by(chart.network.nodes.size, node => station(chart, node))
+  "{zone_rings(plan)}{zone_names(plan)}{tracks}{stations}"
+}
+
+fn zone_rings(plan: [Zone]) -> Html {
+  var rings = List<Html>()
+  for index, zone in reverse plan {
+    unit = (F64(ground.aisle_end) + F64(zone.outer) * zone_scale(plan)) / 6.0
+    corners = ground.zone_corners.map(((x, y)) => {
+      "{(F64(x) * unit).to_fixed(2)},{(F64(y) * unit).to_fixed(2)}"
+    })
+
+    fill = if index % 2 == 0 { "#f5eedd" } else { "#fcf9f0" }
+    edge = if index == plan.size - 1 { "#d9cdb0" } else { "none" }
+    rings.push(
+      "<polygon points='{corners.join(" ")}' fill='{fill}' stroke='{edge}' stroke-width='2'/>\n"
+    )
+  }
+
+  svg.group("zones", rings)
+}
+
+fn zone_names(plan: [Zone]) -> Html {
+  names = plan.reversed().map(zone => {
+    top = Point { x: 0, y: -(zone.inner + zone.outer + zone.name.height) / 2 }
+    svg.group("zone", [svg.block(zone.name, top, :centre)])
+  })
+
+  "<g transform='translate(0 {-ground.aisle_end}) scale({zone_scale(plan)})'>\n{names}</g>\n"
+}
+
+fn link_colour(link: Link) -> Str { link.speck?.colour else ink }
+
+fn track(chart: Chart, index: Int) -> Html {
+  link = chart.network.links[index]
+  runs = chart.layout.runs.filter(run => run.link == index)
+  path = svg.rounded(runs.map(run => run.from) + [runs[0].stations.1], 28)
+  if link.speck is none {
+    return svg.group("track", [svg.stroke(path, ink, thin_track_width)])
+  }
+
+  longest = runs.max_by(run => visible_length(run)) else panic("a link has a run")
+  svg.group("track", [svg.stroke(path, link_colour(link), track_width), chevron(longest)])
+}
+
+// The length of a run, less any part that's under Ah.
+fn visible_length(run: Run) -> Int {
+  run.from.distance(run.to) - if run.to == origin { ground.terminus_radius } else { 0 }
+}
+
+// Shows which way the speck went.
+fn chevron(run: Run) -> Html {
+  length = run.from.distance(run.to)
+  along = visible_length(run) / 2
+  (dx, dy) = (run.to.x - run.from.x, run.to.y - run.from.y)
+  at = run.from.moved(dx * along / length, dy * along / length)
+  angle = F64(dy).atan2(F64(dx)).to_degrees().round()
+  "<polyline points='-3,-4 2,0 -3,4' transform='translate({at.x} {at.y}) rotate({angle})' fill='none' stroke='{paper}' stroke-width='2.5'/>\n"
+}
+
+fn station(chart: Chart, index: Int) -> Html {
+  node = chart.network.nodes[index]
+  spot = chart.layout.spots[index]
+  marker = match node.site {
+    :terminus => return terminus(chart)
+    :bless_you => svg.ring(spot.at, node.radius(), thin_track_width, ink)
+    :stop(place) => {
+      link = chart.network.links.first_where(link => link.from == index) else panic("it has a line")
+      colour = if node.is_interchange { ink } else { link_colour(link) }
+      stop_marker(spot.at, node.radius(), colour, chart.story.stations[place].closure is not none)
+    }
+  }
+
+  box = spot.label
+  top = Point { x: if spot.is_east { box.x.low } else { box.x.high }, y: box.y.low }
+  words = svg.block(chart.labels[index].block, top, if spot.is_east { :left } else { :right })
+  svg.group("station", [marker, words])
+}
+
+pub fn stop_marker(at: Point, radius: Int, colour: Str, is_closed: Bool) -> Html {
+  ring = svg.ring(at, radius, if is_closed { 3 } else { 5 }, colour)
+  if not is_closed { return ring }
+  arm = radius * 6 / 10
+  cross = "M{at.x - arm} {at.y - arm} l{2 * arm} {2 * arm} m0 {-2 * arm} l{-2 * arm} {2 * arm}"
+  "{ring}{svg.stroke(cross, "#c2261d", 4)}"
+}
+
+fn terminus(chart: Chart) -> Html {
+  var words =
+    Block.of("GRAND TERMINUS", Style { face: :bold, size: 11, colour: "#e9c979", tracking: 160 })
+  words.add_row("Ah", Style { face: :bold, size: 84, colour: paper })
+  words.add_space(-12)
+  words.add_wrapped(chart.story.sneeze, Style { ..memory_style, size: 16, colour: paper }, 150)
+  radius = ground.terminus_radius
+  svg.group("terminus", [
+    svg.ring(origin, radius, 6, ink),
+    svg.circle(origin, radius - 11, ink),
+    svg.block(words, Point { x: 0, y: -words.height / 2 }, :centre),
+  ])
+}
