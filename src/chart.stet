@@ -1,11 +1,12 @@
 // A story with everything in its place, checked and ready to draw.
 import random { Rng }
 import ./clearance { names_are_clear, tracks_meet_only_at_stations }
-import ./geometry { Shape }
+import ./geometry { Point, Shape }
 import ./ground
 import ./labels { Label, label }
 import ./layout { Layout, arrange }
 import ./network { Network, sketch }
+import ./river { Terrain }
 import ./story { Story }
 
 pub type Chart {
@@ -13,10 +14,11 @@ pub type Chart {
   pub readonly network: Network,
   pub readonly labels: List<Label>,  // For each node.
   pub readonly layout: Layout,
+  pub readonly river: List<Point>,
 }
 
-// Most stories are arranged at the first try. One that fails this often is given up for another.
-const tries_per_story = 6
+// About half of all tries work out. A story that fails this often is given up for another.
+const tries_per_story = 3
 
 pub fn invent(edit rng: Rng) -> Chart {
   claim is_legible(result)
@@ -35,21 +37,42 @@ fn attempt(edit rng: Rng, story: Story) -> Chart? {
   network = sketch(edit rng, story.journeys)
   labels = network.nodes.map(node => label(story, node.site))
   layout = try arrange(edit rng, network, labels)
-  Chart { story, network, labels, layout }
+  terrain = Terrain {
+    dry: station_names(layout) + markers(network, layout) + [ground.aisle],
+    runs: layout.runs,
+    landings: landings(network, layout),
+  }
+
+  Chart { story, network, labels, river: try river.course(edit rng, terrain), layout }
 }
 
 pub fn is_legible(chart: Chart) -> Bool {
-  names = chart.layout.spots[1..].map(spot => spot.label)  // Ah's name is inside its ring.
+  names = station_names(chart.layout)
   names.all(name => name.is_inside(ground.frame))
-    and names_are_clear(names, chart.obstacles())
+    and names_are_clear(names, obstacles(chart.network, chart.layout))
     and tracks_meet_only_at_stations(chart.layout.runs)
 }
 
-// All that a name has to keep off, apart from other names.
-fn Chart.obstacles(self) -> List<Shape> {
-  markers = List.filled_by(@network.nodes.size, node => {
-    Shape.disc(@layout.spots[node].at, @network.nodes[node].radius())
-  })
+// This leaves out Ah, whose name is inside its ring.
+fn station_names(layout: Layout) -> List<Shape> { layout.spots[1..].map(spot => spot.label) }
 
-  @layout.runs.map(run => run.shape()) + markers + [ground.aisle]
+fn markers(network: Network, layout: Layout) -> List<Shape> {
+  List.filled_by(network.nodes.size, node => {
+    Shape.disc(layout.spots[node].at, network.nodes[node].radius())
+  })
+}
+
+// All that a name has to keep off, apart from other names.
+fn obstacles(network: Network, layout: Layout) -> List<Shape> {
+  layout.runs.map(run => run.shape()) + markers(network, layout) + [ground.aisle]
+}
+
+// Where the stations are that have to be beside the river.
+fn landings(network: Network, layout: Layout) -> List<Point> {
+  var found = List<Point>()
+  for index, node in network.nodes {
+    if node.site is :stop(place) and place.is_waterside() { found.push(layout.spots[index].at) }
+  }
+
+  found
 }

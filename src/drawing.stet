@@ -7,8 +7,11 @@ import ./ground
 import ./labels { ink, memory_style }
 import ./lettering { Block, Style }
 import ./network { Link }
+import ./river
 import ./svg { paper }
 import ./zones { Zone }
+
+const water_colour = "#c3e1ef"
 
 pub const track_width = 12
 pub const thin_track_width = 3
@@ -19,7 +22,8 @@ pub fn zone_scale(plan: [Zone]) -> F64 { F64(zones.usual_depth) / F64(plan[plan.
 pub fn map(chart: Chart, plan: [Zone]) -> Html {
   tracks = List.filled_by(chart.network.links.size, link => track(chart, link))
   stations = List.filled_by(chart.network.nodes.size, node => station(chart, node))
-  "{zone_rings(plan)}{zone_names(plan)}{tracks}{stations}"
+  water = svg.stroke(svg.rounded(chart.river, 60), water_colour, 2 * river.half_width)
+  "{zone_rings(plan)}{svg.group("river", [water])}{zone_names(plan)}{tracks}{stations}"
 }
 
 fn zone_rings(plan: [Zone]) -> Html {

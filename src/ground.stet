@@ -8,6 +8,9 @@ pub const half_height = 990
 pub const frame =
   Shape.box(Point { x: -half_width, y: -half_height }, 2 * half_width, 2 * half_height)
 
+// The sheet goes this far beyond the map, on each side.
+pub const margin = 80
+
 pub const terminus_radius = 124
 
 // The vow is written down the aisle, which runs from the top of the map to Ah and has no tracks. It

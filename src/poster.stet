@@ -2,12 +2,10 @@
 import markup
 import ./chart { Chart }
 import ./drawing
-import ./ground
+import ./ground { margin }
 import ./svg
 import ./vow { Phrases }
 import ./zones
-
-const margin = 60
 
 pub fn render(chart: Chart, phrases: Phrases) -> Text {
   plan = zones.plan(phrases)
