@@ -7,6 +7,7 @@ import ./labels { Label, label }
 import ./layout { Layout, arrange }
 import ./network { Network, sketch }
 import ./river { Terrain }
+import ./scenery { Feature }
 import ./story { Story }
 
 pub type Chart {
@@ -15,6 +16,7 @@ pub type Chart {
   pub readonly labels: List<Label>,  // For each node.
   pub readonly layout: Layout,
   pub readonly river: List<Point>,
+  pub readonly scenery: List<Feature>,
 }
 
 // About half of all tries work out. A story that fails this often is given up for another.
@@ -43,11 +45,25 @@ fn attempt(edit rng: Rng, story: Story) -> Chart? {
     landings: landings(network, layout),
   }
 
-  Chart { story, network, labels, river: try river.course(edit rng, terrain), layout }
+  course = try river.course(edit rng, terrain)
+  features = try landscape(edit rng, network, layout, course)
+  Chart { story, network, labels, layout, river: course, scenery: features }
+}
+
+fn landscape(edit rng: Rng, network: Network, layout: Layout, course: [Point]) -> List<Feature>? {
+  var taken = station_names(layout) + obstacles(network, layout)
+  river_name = try scenery.river_name(edit rng, course, taken)
+  taken.extend(river.reaches(course).map(reach => reach.grown(river.half_width)))
+
+  limes =
+    network.nodes.find_where(node => node.site == :stop(:limes)) else panic("Pollen starts there")
+  trees = try scenery.lime_trees(layout.spots[limes].at, taken)
+  taken.push(trees.box)
+  scenery.districts(edit rng, taken) + [river_name, trees]
 }
 
 pub fn is_legible(chart: Chart) -> Bool {
-  names = station_names(chart.layout)
+  names = station_names(chart.layout) + chart.scenery.map(feature => feature.box)
   names.all(name => name.is_inside(ground.frame))
     and names_are_clear(names, obstacles(chart.network, chart.layout))
     and tracks_meet_only_at_stations(chart.layout.runs)

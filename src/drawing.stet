@@ -8,6 +8,7 @@ import ./labels { ink, memory_style }
 import ./lettering { Block, Style }
 import ./network { Link }
 import ./river
+import ./scenery { Feature, Glyph, glyph_height, glyph_width }
 import ./svg { paper }
 import ./zones { Zone }
 
@@ -23,7 +24,8 @@ pub fn map(chart: Chart, plan: [Zone]) -> Html {
   tracks = List.filled_by(chart.network.links.size, link => track(chart, link))
   stations = List.filled_by(chart.network.nodes.size, node => station(chart, node))
   water = svg.stroke(svg.rounded(chart.river, 60), water_colour, 2 * river.half_width)
-  "{zone_rings(plan)}{svg.group("river", [water])}{zone_names(plan)}{tracks}{stations}"
+  features = chart.scenery.map(each => feature(each))
+  "{zone_rings(plan)}{svg.group("river", [water])}{features}{zone_names(plan)}{tracks}{stations}"
 }
 
 fn zone_rings(plan: [Zone]) -> Html {
@@ -34,11 +36,8 @@ fn zone_rings(plan: [Zone]) -> Html {
       "{(F64(x) * unit).to_fixed(2)},{(F64(y) * unit).to_fixed(2)}"
     })
 
-    fill = if index % 2 == 0 { "#f5eedd" } else { "#fcf9f0" }
-    edge = if index == plan.size - 1 { "#d9cdb0" } else { "none" }
-    rings.push(
-      "<polygon points='{corners.join(" ")}' fill='{fill}' stroke='{edge}' stroke-width='2'/>\n"
-    )
+    fill = if (plan.size - index) % 2 == 1 { "#f3ebd8" } else { "#fbf7ec" }
+    rings.push("<polygon points='{corners.join(" ")}' fill='{fill}' />\n")
   }
 
   svg.group("zones", rings)
@@ -51,6 +50,36 @@ fn zone_names(plan: [Zone]) -> Html {
   })
 
   "<g transform='translate(0 {-ground.aisle_end}) scale({zone_scale(plan)})'>\n{names}</g>\n"
+}
+
+// Each outline stands on its box's bottom left corner.
+table outline(glyph: Glyph) -> Str {
+  :house   => "m4 0 v-18 l13 -13 l13 13 v18 h-10 v-11 h-6 v11 z"
+  :terrace => "m1 0 v-24 l8 -8 l8 8 l8 -8 l8 8 v24 h-5 v-10 h-6 v10 h-10 v-10 h-6 v10 z"
+  :spire   => "m2 0 v-24 l7 -21 l7 21 v6 h10 l6 7 v11 h-20 v-9 l-3 -4 l-3 4 v9 z"
+  :chimney => "m2 0 v-16 l10 -8 v8 l10 -8 v8 h2 l1 -26 h5 l2 26 v16 z"
+  :tree    => "m15 0 v-10 a12 12 0 1 1 4 0 v10 z"
+  :lime    => "m15 0 v-9 c-18 0 -18 -24 2 -36 c20 12 20 36 2 36 v9 z"
+}
+
+fn feature(feature: Feature) -> Html {
+  middle = feature.box.centre().x
+  var parts = List<Html>()
+  for index, glyph in feature.glyphs {
+    left = middle + (2 * index - feature.glyphs.size) * glyph_width / 2
+    fill = match glyph {
+      :lime => "#9cc24d"
+      :tree => "#c5d3a3"
+      else => "#d9ccae"
+    }
+
+    parts.push(
+      "<path d='M{left} {feature.box.y.low + glyph_height - 4} {outline(glyph)}' fill='{fill}'/>"
+    )
+  }
+
+  top = Point { x: middle, y: feature.box.y.high - feature.name.height }
+  svg.group("scenery", parts + [svg.block(feature.name, top, :centre)])
 }
 
 fn link_colour(link: Link) -> Str { link.speck?.colour else ink }

@@ -39,6 +39,8 @@ pub data Range { low: Int, high: Int }
 
 fn range(a: Int, b: Int) -> Range { Range { low: min(a, b), high: max(a, b) } }
 
+fn Range.grown(self, margin: Int) -> Range { Range { low: @low - margin, high: @high + margin } }
+
 fn Range.gap(self, other: Range) -> Int { max(other.low - @high, @low - other.high) }
 
 // A convex shape with up to eight sides, given by its ranges of x, y, x + y and x - y. A box, a
@@ -81,13 +83,16 @@ pub fn Shape.between(a: Point, b: Point) -> Shape {
 
 // An octagon around a circle.
 pub fn Shape.disc(centre: Point, radius: Int) -> Shape {
-  Point { x, y } = centre
-  slant = (radius * 142).ceil_div(100)
+  Shape.between(centre, centre).grown(radius)
+}
+
+pub fn Shape.grown(self, margin: Int) -> Shape {
+  slant = (margin * 142).ceil_div(100)
   Shape {
-    x: range(x - radius, x + radius),
-    y: range(y - radius, y + radius),
-    sum: range(x + y - slant, x + y + slant),
-    difference: range(x - y - slant, x - y + slant),
+    x: @x.grown(margin),
+    y: @y.grown(margin),
+    sum: @sum.grown(slant),
+    difference: @difference.grown(slant),
   }
 }
 
