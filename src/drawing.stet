@@ -12,6 +12,7 @@ import ./scenery { Feature, Glyph, glyph_height, glyph_width }
 import ./svg { paper }
 import ./zones { Zone }
 
+pub const zone_tint = "#f3ebd8"
 const water_colour = "#c3e1ef"
 
 pub const track_width = 12
@@ -36,7 +37,7 @@ fn zone_rings(plan: [Zone]) -> Html {
       "{(F64(x) * unit).to_fixed(2)},{(F64(y) * unit).to_fixed(2)}"
     })
 
-    fill = if (plan.size - index) % 2 == 1 { "#f3ebd8" } else { "#fbf7ec" }
+    fill = if (plan.size - index) % 2 == 1 { zone_tint } else { "#fbf7ec" }
     rings.push("<polygon points='{corners.join(" ")}' fill='{fill}' />\n")
   }
 
@@ -93,7 +94,8 @@ fn track(chart: Chart, index: Int) -> Html {
   }
 
   longest = runs.max_by(run => visible_length(run)) else panic("a link has a run")
-  svg.group("track", [svg.stroke(path, link_colour(link), track_width), chevron(longest)])
+  arrow = chevron(visible_middle(longest), longest.from.heading(longest.to))
+  svg.group("track", [svg.stroke(path, link_colour(link), track_width), arrow])
 }
 
 // The length of a run, less any part that's under Ah.
@@ -101,13 +103,15 @@ fn visible_length(run: Run) -> Int {
   run.from.distance(run.to) - if run.to == origin { ground.terminus_radius } else { 0 }
 }
 
-// Shows which way the speck went.
-fn chevron(run: Run) -> Html {
+fn visible_middle(run: Run) -> Point {
   length = run.from.distance(run.to)
   along = visible_length(run) / 2
-  (dx, dy) = (run.to.x - run.from.x, run.to.y - run.from.y)
-  at = run.from.moved(dx * along / length, dy * along / length)
-  angle = F64(dy).atan2(F64(dx)).to_degrees().round()
+  run.from.moved((run.to.x - run.from.x) * along / length, (run.to.y - run.from.y) * along / length)
+}
+
+// Shows which way the speck went.
+pub fn chevron(at: Point, heading: Point) -> Html {
+  angle = F64(heading.y).atan2(F64(heading.x)).to_degrees().round()
   "<polyline points='-3,-4 2,0 -3,4' transform='translate({at.x} {at.y}) rotate({angle})' fill='none' stroke='{paper}' stroke-width='2.5'/>\n"
 }
 

@@ -37,7 +37,7 @@ fn main() -> u8 {
     vow.usual(edit rng, town.story.family)
   }
 
-  output = if options.text { town.story.text() } else { poster.render(town, phrases) }
+  output = if options.text { town.story.text() } else { poster.render(town, phrases, seed) }
   io.save_or_print(options.out?.path(), add => add(output)) catch e {
     return io.report(1, "sneeze: {e}")
   }

@@ -44,6 +44,10 @@ fn text(row: Row, corner: Point, width: Int) -> Html {
   "<text x='{corner.x}' y='{corner.y + style.ascent()}' textLength='{width}' lengthAdjust='{adjust}' font-family='{font_family(style.face)}' font-size='{style.size}' font-weight='{weight}' font-style='{slant}' fill='{style.colour}'>{row.text}</text>\n"
 }
 
+pub fn rectangle(corner: Point, width: Int, height: Int, fill: Str) -> Html {
+  "<rect x='{corner.x}' y='{corner.y}' width='{width}' height='{height}' fill='{fill}'/>\n"
+}
+
 pub fn circle(centre: Point, radius: Int, fill: Str) -> Html {
   "<circle cx='{centre.x}' cy='{centre.y}' r='{radius}' fill='{fill}'/>"
 }
