@@ -9,10 +9,10 @@ import ./story { Story }
 pub const ink = "#1d2433"
 pub const faded = "#6a6f7a"
 pub const name_style = Style { face: :bold, size: 22, colour: ink }
-pub const memory_style = Style { face: :italic, size: 18, colour: "#2b2f3a" }
+pub const memory_style = Style { face: :italic, size: 19, colour: "#2b2f3a" }
 pub const plate_style = Style { face: :bold, size: 13, colour: "#ffffff", tracking: 120 }
 
-const label_width = 256
+const label_width = 280
 
 // `name_top` is how far down the block the station's name is.
 pub data Label { block: Block, name_top: Int = 0 }
@@ -58,7 +58,7 @@ fn stop_label(story: Story, place: Place) -> Label {
     )
     block.add_row(when, Style { face: :bold, size: 12, colour: speck.colour, tracking: 80 })
     block.add_wrapped(story.tell(stop.scene.memory), memory_style, label_width)
-    onward = Style { face: :bold, size: 13, colour: speck.colour }
+    onward = Style { face: :bold, size: 14, colour: speck.colour }
     block.add_wrapped("Onward {story.tell(stop.scene.to.ride)}", onward, label_width)
   }
 

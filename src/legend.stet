@@ -110,7 +110,7 @@ fn strip(story: Story, journey: Journey, corner: Point, width: Int) -> Panel {
     words.add_row(story.tell(stop.scene.to.ride), Style { ..plain_style, size: 16, colour })
     parts.push(svg.block(words, at.moved(28, -11), :left))
     when = Block.of(date(stop.month), Style { ..plain_style, size: 15, colour: faded })
-    parts.push(svg.block(when, Point { x: corner.x + width, y: at.y - 8 }, :right))
+    parts.push(svg.block(when, Point { x: corner.x + width - 70, y: at.y - 8 }, :right))
     at = at.moved(0, 52)
   }
 

@@ -32,10 +32,9 @@ const italic_widths: [Int; 95] = [
 ]
 
 fn Face.grapheme_width(self, grapheme: Str) -> Int {
-  // An accented letter is as wide as the letter under it.
-  base = unicode.nfd(grapheme.replace("’", "'").replace("·", ".").replace("–", "0"))[0]
+  base = if grapheme.size == 1 { grapheme[0] } else { look_alike(grapheme) }
   if base < ' ' or base > '~' {
-    return if unicode.display_width(grapheme) > 1 { 1000 } else { 580 }
+    return if grapheme == "—" or unicode.display_width(grapheme) > 1 { 1000 } else { 580 }
   }
 
   index = Int(base - ' ')
@@ -43,6 +42,16 @@ fn Face.grapheme_width(self, grapheme: Str) -> Int {
     :sans => sans_widths[index]
     :bold => bold_widths[index]
     :italic => italic_widths[index]
+  }
+}
+
+// The first byte of something that's just as wide, which for an accented letter is the bare letter.
+fn look_alike(grapheme: Str) -> u8 {
+  match grapheme {
+    "’" => '\''
+    "·" => '.'
+    "–" => '0'
+    else => unicode.nfd(grapheme)[0]
   }
 }
 
@@ -86,6 +95,23 @@ pub fn Style.wrap(self, text: Str, max_width: Int) -> List<Text> {
   rows
 }
 
+// Like `wrap`, with as many rows, but as narrow as they can be, so that no word is left on its own.
+fn Style.wrap_evenly(self, text: Str, max_width: Int) -> List<Text> {
+  var rows = @wrap(text, max_width), too_narrow = max_width / 2, enough = max_width
+  while rows.size > 1 and enough - too_narrow > 4 {
+    width = (too_narrow + enough) / 2
+    narrower = @wrap(text, width)
+    if narrower.size == rows.size and narrower.join(" ") == rows.join(" ") {
+      rows = narrower
+      enough = width
+    } else {
+      too_narrow = width
+    }
+  }
+
+  rows
+}
+
 // A row's `top` is measured from the top of its block. A `plate` is a colour to put behind it.
 pub data Row { text: Text, style: Style, top: Int, width: Int, plate: Text? = none }
 
@@ -112,7 +138,7 @@ pub fn Block.add_row(edit self, text: Str, style: Style) {
 }
 
 pub fn Block.add_wrapped(edit self, text: Str, style: Style, max_width: Int) {
-  for row in style.wrap(text, max_width) { @add_row(row, style) }
+  for row in style.wrap_evenly(text, max_width) { @add_row(row, style) }
 }
 
 pub fn Block.add_space(edit self, height: Int) { @height += height }

@@ -4,6 +4,7 @@ expect plain.width("Will") == 17
 expect plain.width("café") == plain.width("cafe")
 expect plain.width("誓う") == 20
 expect plain.wrap("to have and to hold", 55) == ["to have and", "to hold"]
+expect plain.wrap_evenly("to have and to hold it", 90) == ["to have and", "to hold it"]
 expect plain.wrap("mmmmm", 20) == ["mm", "mm", "m"]
 
 test "wrapping loses nothing, and no row is too wide" (words: List<Text>, extra: u8) {
