@@ -7,6 +7,7 @@ pub type Occasion =
   | new_love  // They have met, and have yet to quarrel.
   | together
   | unengaged
+  | mourning  // Her father died some months ago, or longer.
   | at_home
   | plotting  // He has decided to propose.
   | engaged
@@ -25,6 +26,7 @@ pub fn Occasion.span(self, family: Family) -> (Month, Month) {
     :new_love => (family.met + 1, family.quarrel - 1)
     :together => (family.quarrel + 1, family.wedding - 1)
     :unengaged => (family.quarrel + 1, family.proposal - 1)
+    :mourning => (family.father_died() + 4, family.wedding - 1)
     :at_home => (family.moved_in + 1, family.wedding - 1)
     :plotting => (family.proposal - 6, family.proposal - 1)
     :engaged => (family.proposal + 1, family.wedding - 1)

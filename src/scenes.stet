@@ -18,9 +18,9 @@ pub table Scene | place: Place | from: Carrier? | to: Carrier | occasion: Occasi
   picnic_quarrel | :limes         | none       | :blanket   | :quarrel    | :all_year | "They had their first quarrel under the limes, at opposite ends of quite a small blanket."
   late_quarrel   | :limes         | none       | :basket    | :quarrel    | :all_year | "They first quarrelled under the limes, and [bride] rode off through the low branches, magnificently."
   wasp_quarrel   | :limes         | none       | :hanky     | :quarrel    | :all_year | "Their first quarrel ended under the limes, when [groom] waved a white handkerchief into the blossom."
-  interview      | :wardrobe      | none       | :jacket    | :together   | :all_year | "[groom] had nothing to wear to an interview, so [mother] opened [late father]'s wardrobe and lent him the jacket."
-  airing         | :wardrobe      | none       | :jacket    | :together   | :all_year | "[bride] opened [late father]'s wardrobe at last, and lent [groom] the tweed jacket so that it could go out again."
-  soaked         | :wardrobe      | none       | :jacket    | :together   | :all_year | "[groom] came to lunch soaked through, and nobody spoke when he came down in a jacket borrowed from [late father]."
+  interview      | :wardrobe      | none       | :jacket    | :mourning   | :all_year | "[groom] had nothing to wear to an interview, so [mother] opened [late father]'s wardrobe and lent him the jacket."
+  airing         | :wardrobe      | none       | :jacket    | :mourning   | :all_year | "[bride] opened [late father]'s wardrobe at last, and lent [groom] the tweed jacket so that it could go out again."
+  soaked         | :wardrobe      | none       | :jacket    | :mourning   | :all_year | "[groom] came to lunch soaked through, and nobody spoke when he came down in a jacket borrowed from [late father]."
   say_when       | :trattoria     | none       | :scarf     | :new_love   | :all_year | "The waiter told [groom] to say when, but [groom] was looking at [bride]."
   burst_mill     | :trattoria     | none       | :handbag   | :new_love   | :all_year | "[gran] came to inspect [bride], approved, and took the pepper pot as a keepsake."
   hot_dare       | :trattoria     | none       | :beard     | :strangers  | :all_year | "[best_man] bet [groom] that he could unscrew a pepper mill with his chin, and won."
@@ -99,7 +99,7 @@ pub table Scene | place: Place | from: Carrier? | to: Carrier | occasion: Occasi
   eleven         | :hotel         | :hat       | :camera    | :together   | :all_year | "[sister] took eleven pictures of the family at lunch, and all of them were of [aunt]'s hat."
   step_back      | :bandstand     | :camera    | :hat       | :together   | :all_year | "[sister] stepped back to get everyone in, and sat down, camera and all, on [aunt]'s hat."
   smuggled       | :jeweller      | :camera    | :ring_box  | :plotting   | :all_year | "[sister] hid the ring box in her camera bag for [groom], and kept the secret for nearly an hour."
-  laughing       | :glasshouse    | :camera    | :umbrella  | :together   | :all_year | "[sister] caught [mother] with her umbrella up indoors, laughing, as [late father] used to make her."
+  laughing       | :glasshouse    | :camera    | :umbrella  | :mourning   | :all_year | "[sister] caught [mother] with her umbrella up indoors, laughing, as [late father] used to make her."
   upright        | :rink          | :camera    | :scarf     | :together   | :all_year | "[sister] got the only picture of [groom] upright, then put the camera down on his scarf and went to help."
   chip_paper     | :chip_shop     | :coat      | :letter    | :together   | :all_year | "With [absent groom] at sea, [bride] sat in [sister]'s duffel coat and wrote to him on the chip paper."
   eclipse        | :observatory   | :coat      | :camera    | :together   | :all_year | "[sister] put her duffel coat over her head and the camera to get the eclipse, and had one of her own."
@@ -151,7 +151,7 @@ pub table Scene | place: Place | from: Carrier? | to: Carrier | occasion: Occasi
   acceptances    | :flat          | :postbag   | :ribbon    | :engaged    | :all_year | "The postman brought sixty acceptances to forty invitations, and [bride] tied them up in blue ribbon."
   elbow          | :parish_hall   | :vicar     | :tin       | :together   | :all_year | "The vicar reached into [gran]'s cake tin up to the elbow, and was seen."
   at_speed       | :rink          | :vicar     | :glove     | :together   | :all_year | "The vicar came off the ice at speed, blessing people, and [bride] caught him by the sleeve."
-  passing        | :cemetery      | :vicar     | :geranium  | :together   | :all_year | "The vicar was found watering a geranium for [late father], and said that he was only passing."
+  passing        | :cemetery      | :vicar     | :geranium  | :mourning   | :all_year | "The vicar was found watering a geranium for [late father], and said that he was only passing."
 
   // Things that go round the whole town.
   comet          | :observatory   | :blanket   | :scarf     | :together   | :winter   | "It was too cloudy for the comet, but [bride] and [groom] shared the blanket and the scarf until two, in case."
@@ -163,13 +163,13 @@ pub table Scene | place: Place | from: Carrier? | to: Carrier | occasion: Occasi
   murdered       | :parish_hall   | :sofa      | :vicar     | :at_home    | :all_year | "They lent the sofa to the drama society, and the vicar was murdered on it four nights running."
   one_mile       | :hotel         | :suitcase  | :shoes     | :together   | :all_year | "[bride] and [groom] ran away for the weekend, one mile, with nothing in the suitcase but dancing shoes."
   tax_returns    | :dressmaker    | :suitcase  | :veil      | :engaged    | :all_year | "[mother] opened the brown suitcase, and there, under the tax returns, was her veil."
-  not_that_one   | :record_shop   | :suitcase  | :record    | :together   | :all_year | "[mother] brought a suitcase of [late father]'s records to sell, and took the waltz home again."
+  not_that_one   | :record_shop   | :suitcase  | :record    | :mourning   | :all_year | "[mother] brought a suitcase of [late father]'s records to sell, and took the waltz home again."
   fog            | :railway       | :suitcase  | :jigsaw    | :together   | :winter   | "Fog stopped the trains, so [bride] and [groom] did a jigsaw of Venice on the suitcase instead of going."
   lost_pages     | :hill          | :atlas     | :kite      | :together   | :all_year | "[groom] made a kite from those pages of the atlas that he had already been lost in."
   honeymoon      | :tea_rooms     | :atlas     | :umbrella  | :together   | :all_year | "[mother] traced her honeymoon across the atlas with her umbrella, and left out a page."
   jacked_up      | :garage        | :atlas     | :van       | :together   | :all_year | "[best_man] propped the van up on the road atlas, and said that it had never been so far north."
   both           | :library       | :atlas     | :book      | :together   | :all_year | "[groom] tried to hand in the road atlas in place of the poems, and was sent away with both."
-  news           | :cemetery      | :geranium  | :glove     | :together   | :all_year | "[bride] took a geranium to see [late father], and told him all the news with her gloves on."
+  news           | :cemetery      | :geranium  | :glove     | :mourning   | :all_year | "[bride] took a geranium to see [late father], and told him all the news with her gloves on."
   fortnight      | :next_door     | :geranium  | :cat       | :together   | :all_year | "[neighbour] minded the geranium for a fortnight, and her cat slept in it for the same period."
   buyer          | :market        | :geranium  | :basket    | :together   | :all_year | "[bride] tried to sell the geranium, disliked the buyer, and rode home with it in her basket."
   short_leg      | :school        | :hymn_book | :piano     | :together   | :all_year | "A hymn book went under the short leg of the piano, and everything sounded more hopeful."

@@ -14,7 +14,7 @@ test "Pollen starts at the quarrel, and Dust in the wardrobe after the father ha
   expect pollen.speck == :pollen and pollen.stops[0].scene.place == :limes
   expect pollen.stops[0].month == story.family.quarrel
   expect dust.speck == :dust and dust.stops[0].scene.place == :wardrobe
-  expect dust.stops[0].month >= story.family.father_died()
+  expect dust.stops[0].month > story.family.father_died()
   expect dust.stops[0].scene.to == :jacket
 }
 
@@ -36,6 +36,13 @@ test "nobody is in a memory that they couldn't have been in" (seed: u32) {
         expect (household.sailed < month < household.returned) == words.contains("at sea,")
       }
     }
+  }
+}
+
+test "whoever says bless you is at the wedding" (seed: u32) {
+  household = story_of(seed).family
+  for words in blessings {
+    expect wording.are_true(wording.mentions(words), household, household.wedding)
   }
 }
 
