@@ -51,7 +51,7 @@ fn attempt(edit rng: Rng, story: Story) -> Chart? {
 }
 
 fn landscape(edit rng: Rng, network: Network, layout: Layout, course: [Point]) -> List<Feature>? {
-  var taken = station_names(layout) + obstacles(network, layout)
+  var taken = station_names(layout) + obstacles(network, layout) + [ground.aisle]
   river_name = try scenery.river_name(edit rng, course, taken)
   taken.extend(river.reaches(course).map(reach => reach.grown(river.half_width)))
 
@@ -62,10 +62,11 @@ fn landscape(edit rng: Rng, network: Network, layout: Layout, course: [Point]) -
   scenery.districts(edit rng, taken) + [river_name, trees]
 }
 
+// The aisle counts as one large name, since the vow is written in it.
 pub fn is_legible(chart: Chart) -> Bool {
   names = station_names(chart.layout) + chart.scenery.map(feature => feature.box)
   names.all(name => name.is_inside(ground.frame))
-    and names_are_clear(names, obstacles(chart.network, chart.layout))
+    and names_are_clear(names + [ground.aisle], obstacles(chart.network, chart.layout))
     and tracks_meet_only_at_stations(chart.layout.runs)
 }
 
@@ -80,7 +81,7 @@ fn markers(network: Network, layout: Layout) -> List<Shape> {
 
 // All that a name has to keep off, apart from other names.
 fn obstacles(network: Network, layout: Layout) -> List<Shape> {
-  layout.runs.map(run => run.shape()) + markers(network, layout) + [ground.aisle]
+  layout.runs.map(run => run.shape()) + markers(network, layout)
 }
 
 // Where the stations are that have to be beside the river.

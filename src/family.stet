@@ -103,6 +103,16 @@ pub fn Family.called(self, role: Role) -> Text {
 pub type Whereabouts = not_yet | about | absent | ailing | late
 
 pub fn Family.whereabouts(self, role: Role, month: Month) -> Whereabouts {
+  // Nobody goes around the town before they're born, after they've died or while they're at sea.
+  claim if result == :about {
+    @life(role).born < month
+      and not (@life(role).died is some(died) and died <= month)
+      and not (role == :groom and @sailed < month < @returned)
+  }
+
+  // Nobody is mourned while they're alive.
+  claim (result == :late) == (@life(role).died is some(died) and died <= month)
+
   life = @life(role)
   if life.died is some(died) {
     if month >= died { return :late }
