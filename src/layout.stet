@@ -7,14 +7,23 @@ import ./ground
 import ./labels { Label, name_style }
 import ./network { Link, Network, terminus }
 
-// Where a label is, from its station. The cost is lowest where the name is nearest to the station.
-table Side   | is_east: Bool | cost: Int {
-  east       | true          | 0
-  west       | false         | 0
-  south_east | true          | 10
-  south_west | false         | 10
-  north_east | true          | 60
-  north_west | false         | 60
+// Where a label is, from its station.
+table Side   | is_east: Bool {
+  east       | true
+  west       | false
+  south_east | true
+  south_west | false
+  north_east | true
+  north_west | false
+}
+
+// The name is at the top of a label, so one that's above its station has the name furthest from it.
+fn Side.cost(self, label: Label) -> Int {
+  match self {
+    :east | :west => 0
+    :south_east | :south_west => 10
+    :north_east | :north_west => label.block.height * label.block.height / 130
+  }
 }
 
 // Where a station and its label ended up.
@@ -26,12 +35,13 @@ pub data Layout { spots: List<Spot>, runs: List<Run> }
 // Stations stand on a grid of this pitch.
 const pitch = 40
 const moves = 40_000
-const first_temperature = 500.0
+const first_temperature = 900.0
 const last_temperature = 8.0
 
-// What it costs to break a rule at all, and for each pixel that it's broken by.
-const breach_cost = 500
-const breach_cost_per_pixel = 10
+// What it costs to break a rule at all, and for each pixel that it's broken by. This has to be well
+// above the cost of anything that is only ugly, or a broken rule is the better bargain.
+const breach_cost = 1200
+const breach_cost_per_pixel = 20
 
 // Returns none if it couldn't find room for everything. Another try often will.
 pub fn arrange(edit rng: Rng, network: Network, labels: [Label]) -> Layout? {
@@ -208,7 +218,7 @@ fn crowding(a: Piece, b: Piece) -> Int {
 
     // A label stands well off other stations, so that it's plain whose it is.
     (:label(ours), :marker(theirs)) | (:marker(ours), :label(theirs)) => {
-      if ours == theirs { return 0 } else { 40 }
+      if ours == theirs { return 0 } else { 54 }
     }
     (:label(_), :label(_)) => 26
     else => 16
@@ -227,7 +237,7 @@ fn ends_in(run: Run, marker: Shape) -> Bool {
 // The cost of everything that's allowed but ugly, in the parts of the map that a node affects.
 fn Draft.ugliness(self, node: Int) -> Int {
   astray = @at[node].distance(@network.nodes[node].home)
-  var cost = @sides[node].cost + astray * astray / 500
+  var cost = @sides[node].cost(@labels[node]) + astray * astray / 500
   cost += 20 * max(ground.reach(@at[node]) - (ground.half_height - 30), 0)
   for index, link in @network.links {
     is_ours = link.from == node or link.to == node

@@ -9,7 +9,7 @@ import ./vow
 // there.
 data Options {
   seed: u64?,      // which town to invent (a new one each time, if this is left out)
-  vow: Text?,      // the vow, as far as she gets; its phrases become the fare zones
+  vow: Text?,      // the vow, as far as she gets ([bride] and [groom] become names)
   out: cli.File?,  // save to this file, in place of printing
   text: Bool,      // tell the story as plain text, in place of the map
 }
@@ -23,20 +23,19 @@ const fresh_seeds = 1_000_000
 
 fn main() -> u8 {
   options = cli.read<Options>("sneeze") catch e { return cli.report(e) }
-  supplied = options.vow.map(words => vow.phrases(words))
-  if supplied is some(none) {
-    return cli.report(cli.invalid("sneeze", "--vow has no words"))
+  var supplied: vow.Phrases? = none
+  if options.vow is some(words) {
+    supplied = vow.phrases(words)
+    if supplied is none {
+      return cli.report(cli.invalid("sneeze", "--vow has no words"))
+    }
   }
 
+  // The town is drawn from the seed first, so that it's the same whatever the vow.
   seed = options.seed else u64(Random.below(fresh_seeds))
   var rng = random.new(seed)
   town = chart.invent(edit rng)
-  phrases = if supplied is some(some(given)) {
-    given
-  } else {
-    vow.usual(edit rng, town.story.family)
-  }
-
+  phrases = vow.spoken(supplied else vow.usual(edit rng), town.story.family)
   output = if options.text { town.story.text() } else { poster.render(town, phrases, seed) }
   io.save_or_print(options.out?.path(), add => add(output)) catch e {
     return io.report(1, "sneeze: {e}")

@@ -2,7 +2,6 @@
 import random { Rng }
 import unicode
 import ./family { Family }
-import ./wording
 
 pub type Phrases = List<Text> where it.size > 0
 
@@ -14,9 +13,15 @@ const usual_vows: List<Text> = [
   "I choose you, [groom], knowing what I know, with all your pockets, with all my relations, for as long as we both—",
 ]
 
-pub fn usual(edit rng: Rng, family: Family) -> Phrases {
-  template = usual_vows[rng.below(usual_vows.size)]
-  phrases(wording.fill(template, family)) else panic("a built-in vow has words")
+pub fn usual(edit rng: Rng) -> Phrases {
+  phrases(usual_vows[rng.below(usual_vows.size)]) else panic("a built-in vow has words")
+}
+
+// Puts in the couple's names. Any other brackets are the user's own, and are left alone.
+pub fn spoken(phrases: Phrases, family: Family) -> Phrases {
+  phrases.map(phrase => {
+    phrase.replace("[bride]", family.called(:bride)).replace("[groom]", family.called(:groom))
+  })
 }
 
 // A phrase with more words than this is more than a breath, and is divided evenly.

@@ -1,3 +1,6 @@
+import random
+import ./family { invent }
+
 fn split(vow: Str) -> Text { (phrases(vow) else panic("it has words")).join("/") }
 
 expect split("I, Ada, take you, Tom, for better; for worse.")
@@ -24,4 +27,11 @@ test "every word is kept, in order, and no phrase is blank" (words: List<Text>, 
   } else {
     expect expected.is_empty()
   }
+}
+
+test "a vow can name the couple" {
+  var rng = random.new(1)
+  couple = invent(edit rng)
+  expect spoken(["I, [bride],", "[sobs] take [groom]"], couple)
+    == ["I, {couple.called(:bride)},", "[sobs] take {couple.called(:groom)}"]
 }

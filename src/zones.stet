@@ -11,24 +11,34 @@ pub data Zone { name: Block, inner: Int, outer: Int }
 pub const usual_depth = ground.half_height - ground.aisle_end
 
 const number_style = Style { face: :bold, size: 12, colour: "#8a7d66", tracking: 220 }
-const name_margin = 7
 
-// The outermost zone is at least about this much wider than it would be with no tightening.
-const least_spread = 30
+// How the names are set. They grow from `size` at Ah by up to `growth`, and the outermost zone is
+// at least `spread` deeper than its name needs.
+table Setting | is_numbered: Bool | size: Int | growth: Int | margin: Int | spread: Size {
+  roomy       | true              | 24        | 16          | 7           | 30
+  compact     | false             | 22        | 0           | 2           | 12
+}
 
 // Returns the zones from Ah outward.
 pub fn plan(phrases: Phrases) -> List<Zone> {
+  roomy = plan_with(phrases, :roomy)
+  is_too_deep = roomy[roomy.size - 1].outer > usual_depth * 5 / 4
+  if is_too_deep { plan_with(phrases, :compact) } else { roomy }
+}
+
+fn plan_with(phrases: Phrases, setting: Setting) -> List<Zone> {
   var names = List<Block>(), distance = 0
   for index, phrase in phrases.reversed() {
-    size = 24 + min(2 * index, 16 * index / phrases.size)
-    var name = Block.of("ZONE {index + 1}", number_style)
+    var name = Block.new()
+    if setting.is_numbered { name.add_row("ZONE {index + 1}", number_style) }
+    size = setting.size + min(2 * index, setting.growth * index / phrases.size)
     style = Style { face: :italic, size, colour: "#5b4a33" }
     name.add_wrapped(phrase, style, ground.aisle_width(distance))
     distance += name.height
     names.push(name)
   }
 
-  depths = tightening(names.map(name => name.height + 2 * name_margin), usual_depth)
+  depths = tightening(names.map(name => name.height + 2 * setting.margin), setting.spread)
   var zones = List<Zone>(), inner = 0
   for index, name in names {
     zones.push(Zone { name, inner, outer: inner + depths[index] })
@@ -38,13 +48,13 @@ pub fn plan(phrases: Phrases) -> List<Zone> {
   zones
 }
 
-// Returns a depth for each zone from Ah outward, given what each needs. They use up all of `room`.
-fn tightening(needs: [Int], room: Int) -> List<Int> {
+// Returns a depth for each zone from Ah outward, given what each needs. They fill the aisle.
+fn tightening(needs: [Int], least_spread: Size) -> List<Int> {
   claim result.size == needs.size
   claim every i in 0..needs.size { result[i] >= needs[i] }
   claim every i in 1..needs.size { result[i - 1] <= result[i] }
 
-  slack = room - widening(needs, 0).sum()
+  slack = usual_depth - widening(needs, 0).sum()
   widening(needs, max(least_spread, (2 * (slack + needs.size)).ceil_div(needs.size + 1)))
 }
 

@@ -8,7 +8,8 @@ test "the zones spell out the vow, tighten toward Ah, and keep their names in th
   expect zones.size == phrases.size and zones[0].inner == 0
   expect zones[zones.size - 1].outer >= usual_depth
   for i, zone in zones {
-    expect zone.name.rows[1..].map(row => row.text).join(" ") == phrases[phrases.size - 1 - i]
+    written = zone.name.rows.map(row => row.text).join(" ")
+    expect written.trim_prefix("ZONE {i + 1} ") == phrases[phrases.size - 1 - i]
     expect zone.name.height < zone.outer - zone.inner
     corner = Point { x: zone.name.width / 2, y: -ground.aisle_end - zone.inner }
     expect corner.x <= ground.aisle.x.high and corner.x + corner.y <= ground.aisle.sum.high
@@ -23,4 +24,9 @@ test "the zones spell out the vow, tighten toward Ah, and keep their names in th
   }
 }
 
-expect tightening([50, 80, 50], 100) == [60, 100, 110]
+expect tightening([500, 800, 500], 30) == [510, 820, 830]
+
+test "twenty phrases fit without enlarging the sheet much" {
+  zones = plan(List.filled(20, "for better,"))
+  expect zones[19].outer <= usual_depth * 11 / 10
+}

@@ -151,7 +151,7 @@ def check_zones(root, phrases=None):
     for name, outer, inner in zip(names, tops, tops[1:]):
         assert all(outer < box[1] and box[3] < inner for box in text_boxes(name, shift, scale))
     if phrases:
-        written = ["".join(words(name)[1:]).replace(" ", "") for name in names]
+        written = [re.sub(r"^ZONE \d+\n|\s", "", "\n".join(words(name))) for name in names]
         assert written == [phrase.replace(" ", "") for phrase in phrases]
     for station in groups(root, "station"):
         x, y = map(abs, disc(station)[0])
