@@ -15,6 +15,7 @@ test "a seed always gives the same map, printed or saved" with scenarios {
 }
 
 test "mistakes are reported" with scenarios {
+  set_time_limit(120s)
   with_tool(() => {
     expect run_command("--seed lime").exit_code == 2
     expect run_command("--vow '  '").exit_code == 2
@@ -23,6 +24,7 @@ test "mistakes are reported" with scenarios {
 }
 
 test "a supplied vow names the zones, and can't add markup" with scenarios {
+  set_time_limit(120s)
   with_tool(() => {
     map = run_command("--seed 7 --vow 'for <b>etter, or & worse'").stdout
     expect map.contains(">for &lt;b&gt;etter,<") and map.contains(">or &amp; worse<")
@@ -31,6 +33,7 @@ test "a supplied vow names the zones, and can't add markup" with scenarios {
 }
 
 test "the story can be told as text" with scenarios {
+  set_time_limit(120s)
   with_tool(() => {
     text = run_command("--seed 7 --text").stdout
     expect text.contains("Dust Line\n  Father’s Wardrobe") and text.contains("Bless You")

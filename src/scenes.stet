@@ -21,7 +21,7 @@ pub table Scene | place: Place | from: Carrier? | to: Carrier | occasion: Occasi
   interview      | :wardrobe      | none       | :jacket    | :mourning   | :all_year | "[groom] had nothing to wear to an interview, so [mother] opened [late father]'s wardrobe and lent him the jacket."
   airing         | :wardrobe      | none       | :jacket    | :mourning   | :all_year | "[bride] opened [late father]'s wardrobe at last, and lent [groom] the tweed jacket so that it could go out again."
   soaked         | :wardrobe      | none       | :jacket    | :mourning   | :all_year | "[groom] came to lunch soaked through, and nobody spoke when he came down in a jacket borrowed from [late father]."
-  say_when       | :trattoria     | none       | :scarf     | :new_love   | :all_year | "The waiter told [groom] to say when, but [groom] was looking at [bride]."
+  say_when       | :trattoria     | none       | :scarf     | :new_love   | :all_year | "The waiter with the pepper mill told [groom] to say when, but [groom] was looking at [bride]."
   burst_mill     | :trattoria     | none       | :handbag   | :new_love   | :all_year | "[gran] came to inspect [bride], approved, and took the pepper pot as a keepsake."
   hot_dare       | :trattoria     | none       | :beard     | :strangers  | :all_year | "[best_man] bet [groom] that he could unscrew a pepper mill with his chin, and won."
   last_bun       | :bakery        | none       | :coat      | :strangers  | :all_year | "[sister] fought a stranger for the last floury bap, and wore the victory home."
@@ -29,7 +29,7 @@ pub table Scene | place: Place | from: Carrier? | to: Carrier | occasion: Occasi
   recipe         | :bakery        | none       | :tin       | :strangers  | :all_year | "[gran] went behind the counter, uninvited, to show the baker what he was doing wrong."
   pillows        | :hotel         | none       | :suitcase  | :new_love   | :all_year | "[bride] and [groom] settled who had the window side with pillows, and packed the evidence."
   boa            | :hotel         | none       | :hat       | :strangers  | :all_year | "[aunt] won the tango cup, and a good deal of the runner-up's boa."
-  quilt          | :hotel         | none       | :camera    | :strangers  | :all_year | "[sister] was hired to photograph the bridal suite, and stood her tripod through the eiderdown."
+  quilt          | :hotel         | none       | :camera    | :strangers  | :all_year | "[sister] was hired to photograph the bridal suite, and put her tripod through the eiderdown."
   evening_class  | :school        | none       | :glove     | :strangers  | :all_year | "[bride] wiped the board after Beginners' Italian, and with it the only sentence that she had understood."
   lines          | :school        | none       | :trombone  | :strangers  | :all_year | "[best_man]'s band rehearsed in Class 3, and he muted the trombone with the board rubber."
   sums           | :school        | none       | :vicar     | :strangers  | :all_year | "The vicar drew eternity on the blackboard for the infants, and ran out of board."
