@@ -18,3 +18,14 @@
    late father's wardrobe, and leaves by the borrowed jacket. One thin line leaves Ah, for Bless You.
 6. The fare zones give the whole vow, in order, and tighten toward Ah.
 7. The same seed and vow always give the same map.
+
+## Other rules
+- Each line has five or six stops before Ah. A map has three or four interchanges, and up to five
+  closed stations, which the specks still call at.
+- The ferry, the ford, the bridge and the boathouse are always beside the river.
+- The vow doesn't change the town. A vow with no words is refused.
+- When a vow is split at its punctuation, a lone word between commas stays with the phrase before
+  it, and a run of more than ten words is divided evenly.
+- A long vow is set smaller, without zone numbers. If it still doesn't fit, the whole sheet grows.
+- The town's language is English. A vow can be in any script, but the widths of letters other than
+  Latin ones are estimated, so they may be drawn a little stretched.
