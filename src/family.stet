@@ -17,7 +17,7 @@ pub table Role | age: Int | names: Str {
   grandad      | 87       | "Alf|Stan|Wilf|Ernie|Sid|Len"
   best_man     | 33       | "Barnaby|Dougal|Monty|Fergus|Otto|Lenny"
   neighbour    | 74       | "Pike|Oduya|Tansy|Kowalski|Finch|Mehta"
-  dog          | 8        | "Biscuit|Admiral|Pickle|Bosun|Crumpet|Gravy"
+  dog          | 10       | "Biscuit|Admiral|Pickle|Bosun|Crumpet|Gravy"
 }
 
 pub data Life { name: Text, born: Month, died: Month? = none }

@@ -22,6 +22,11 @@ test "everyone is old enough for their part" (seed: u32) {
   expect family.life(:dog).born < family.adopted
 }
 
+test "the dog is born before even the earliest adoption" {
+  family = family_of(1892933148)
+  expect family.life(:dog).born < family.adopted
+}
+
 test "the dead, the unborn and the seafaring aren't about" (seed: u32) {
   family = family_of(seed)
   expect family.whereabouts(:father, family.met) == :about
