@@ -22,19 +22,24 @@ pub table Role | age: Int | names: Str {
 
 pub data Life { name: Text, born: Month, died: Month? = none }
 
-pub data Family {
-  lives: List<Life>,  // One for each Role, in order.
-  surname: Text,      // The bride's.
-  groom_surname: Text,
-  met: Month,
-  quarrel: Month,
-  sailed: Month,  // The groom is at sea between this and `returned`.
-  returned: Month,
-  moved_in: Month,
-  adopted: Month,  // When they got the dog.
-  proposal: Month,
-  wedding: Month,
+// One for each Role, in order.
+pub type Lives = List<Life> where it.size == Role.all.size
+
+pub type Family {
+  pub lives: Lives,
+  pub readonly surname: Text,  // The bride's.
+  pub readonly groom_surname: Text,
+  pub readonly met: Month,
+  pub readonly quarrel: Month,
+  pub readonly sailed: Month,  // The groom is at sea between this and `returned`.
+  pub readonly returned: Month,
+  pub readonly moved_in: Month,
+  pub readonly adopted: Month,  // When they got the dog.
+  pub readonly proposal: Month,
+  pub readonly wedding: Month,
 }
+  // The couple's milestones come in the order that their history tells them.
+  claim @met < @quarrel < @sailed < @returned < @moved_in < @adopted < @proposal < @wedding
 
 // The father spends this many months in the infirmary before he dies.
 const illness_months = 3
@@ -43,6 +48,17 @@ const illness_months = 3
 const infancy_months = 36
 
 pub fn invent(edit rng: Rng) -> Family {
+  // Her father lives to know the groom, and dies before the wedding.
+  claim result.life(:father).died is some(died) and result.quarrel < died < result.wedding
+
+  // Only he and Grandad can have died, and everyone is born before the wedding.
+  claim every role: Role { role is :father | :grandad or result.life(role).died is none }
+  claim every role: Role { result.life(role).born < result.wedding }
+
+  // The couple are grown up when they meet, and the dog is born before they get it.
+  claim result.met - max(result.life(:bride).born, result.life(:groom).born) >= 18 * 12
+  claim result.life(:dog).born < result.adopted
+
   wedding_year = rng.between(1986, 2026)
   wedding = month_of(wedding_year, rng.between(5, 9))
   quarrel = month_of(wedding_year - rng.between(7, 9), 7)  // Limes flower in July.

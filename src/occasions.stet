@@ -1,5 +1,5 @@
 import ./calendar { Month }
-import ./family { Family }
+import ./family { Family, Role }
 
 // When in the couple's life a memory can have happened.
 pub type Occasion =
@@ -19,8 +19,33 @@ pub type Occasion =
   | adoption
   | proposal
 
+// What a memory of this occasion says about its own date. It's kept apart from `span`, which is
+// free to leave out months but not to add any.
+pub spec fn Occasion.is_true_in(self, family: Family, month: Month) -> Bool {
+  father_died = family.lives[Int(Role.father)].died
+  match self {
+    :strangers => month < family.met
+    :new_love => family.met < month < family.quarrel
+    :together => family.quarrel < month < family.wedding
+    :unengaged => family.met < month < family.proposal
+    :mourning => father_died is some(died) and died < month < family.wedding
+    :at_home => family.moved_in < month < family.wedding
+    :plotting => family.proposal - 12 < month < family.proposal
+    :engaged => family.proposal < month < family.wedding
+    :quarrel => month == family.quarrel
+    :sailing => month == family.sailed
+    :homecoming => month == family.returned
+    :funeral => father_died == some(month)
+    :moving_day => month == family.moved_in
+    :adoption => month == family.adopted
+    :proposal => month == family.proposal
+  }
+}
+
 // The first and last months that it covers.
 pub fn Occasion.span(self, family: Family) -> (Month, Month) {
+  claim every month in result.0..=result.1 { @is_true_in(family, month) }
+
   match self {
     :strangers => (family.met - 30, family.met - 1)
     :new_love => (family.met + 1, family.quarrel - 1)

@@ -206,6 +206,8 @@ const casts: List<List<Mention>> = Scene.all.map(scene => {
 
 // Whether this could have happened to the family in that month.
 pub fn Scene.fits(self, family: Family, month: Month) -> Bool {
+  claim if result { @occasion.is_true_in(family, month) }
+
   (first, last) = @occasion.span(family)
   first <= month <= last and @season.includes(month) and are_true(casts[Int(self)], family, month)
 }
