@@ -1,5 +1,5 @@
 import random
-import ./family { invent }
+import ./family { Role, invent }
 
 fn is_one_sentence(text: Str) -> Bool {
   text.ends_with(".") and text.bytes.count(byte => byte is '.' | '!' | '?') == 1
@@ -36,4 +36,15 @@ test "a scene fits only while its people are about, and before the wedding" (see
   expect not Scene.on_his_feet.fits(family, family.father_died())
   expect not Scene.kite_tail.fits(family, family.wedding)
   for month in family.sailed + 1..family.returned { expect not Scene.dryer.fits(family, month) }
+}
+
+// Only a tag is checked against the family's dates.
+test "no memory or carrier names one of the family without a tag" {
+  titles: List<Text> = ["Father", "Mother", "Aunt", "Nana", "Grandad", "Mrs"]
+  names = titles + Role.all.flat_map(role => role.names.split('|').map(name => "{name}"))
+  templates = Scene.all.map(scene => "{scene.memory}")
+    + Carrier.all.map(carrier => "{carrier.ride} {carrier.arrival}")
+  for template in templates {
+    expect template.split_in(ascii_set(" ,.'")).all(word => not names.has(word))
+  }
 }

@@ -1,0 +1,151 @@
+// Compares Who's Who with the memories, as a reader would. The dates come from the printed
+// histories, and what a memory is about comes from its words, and not from its occasion.
+import random
+import ./calendar { Month, date }
+import ./family { Family, Role, invent }
+import ./scenes { Scene }
+import ./story
+
+fn family_of(seed: u32) -> Family {
+  var rng = random.new(seed)
+  invent(edit rng)
+}
+
+fn whos_who(family: Family) -> Text { family.histories().map(history => history.text).join(" ") }
+
+// Reads the date that follows these words, as in "met in July 1988".
+fn date_after(text: Str, words: Str) -> Month {
+  (_, some(rest)) = text.cut_text("{words} ") else panic("the histories say it")
+  parts = rest.words().list()
+  names = "JanFebMarAprMayJunJulAugSepOctNovDec"
+  number = (names.find_bytes(parts[0].first_bytes(3)) else panic("it's a month")) / 3
+  (parts[1].trim_chars(ascii_set(",.")).to_int() else panic("it's a year")) * 12 + number
+}
+
+table Milestone | words: Str {
+  met           | "met in"
+  quarrel       | "first quarrelled in"
+  sailed        | "at sea from"
+  returned      | "to"
+  moved_in      | "set up home in"
+  adopted       | "the dog in"
+  proposal      | "became engaged in"
+  father_died   | "who died in"
+}
+
+fn Milestone.printed_in(self, text: Str) -> Month { date_after(text, " {@words}") }
+
+test "the histories print the family's own dates" (seed: u32) {
+  family = family_of(seed)
+  text = whos_who(family)
+  expect Milestone.all.map(milestone => milestone.printed_in(text)) == [
+    family.met,
+    family.quarrel,
+    family.sailed,
+    family.returned,
+    family.moved_in,
+    family.adopted,
+    family.proposal,
+    family.father_died(),
+  ]
+
+  for role in [Role.bride, :groom, :father, :mother, :niece, :gran, :grandad] {
+    life = family.life(role)
+    name = if role == :father { "{life.name} {family.surname}" } else { life.name }
+    born = life.born / 12
+    years = if life.died is some(died) { "{born}–{died / 12}" } else { "b. {born}" }
+    expect text.contains("{name} ({years})")
+  }
+
+  for role in Role.all { expect text.contains(family.life(role).name) }
+}
+
+type Timing = earlier | then | no_earlier | later
+
+// Words that tie a memory to a milestone.
+table Cue       | words: Str                   | timing: Timing | milestone: Milestone {
+  unseen        | "did not see each other"     | :earlier       | :met
+  inspected     | "came to inspect [bride]"    | :later         | :met
+  quarrel       | "first quarrel"              | :then          | :quarrel
+  boat_train    | "boat train"                 | :then          | :sailed
+  gone          | "[absent groom]"             | :later         | :sailed
+  not_back      | "[absent groom]"             | :earlier       | :returned
+  home_from_sea | "came home from sea"         | :then          | :returned
+  welcome       | "[groom]'s return"           | :then          | :returned
+  moving_day    | "moving day"                 | :then          | :moved_in
+  moved_in      | "moved them in"              | :then          | :moved_in
+  sofa          | "sofa"                       | :no_earlier    | :moved_in
+  piano_home    | "wheeled the piano home"     | :later         | :moved_in
+  adoption      | "only come to look"          | :then          | :adopted
+  dog           | "[dog]"                      | :no_earlier    | :adopted
+  unasked       | "before anyone had proposed" | :earlier       | :proposal
+  intentions    | "his intentions"             | :earlier       | :proposal
+  hidden_ring   | "hid the ring"               | :earlier       | :proposal
+  grans_ring    | "her own ring"               | :earlier       | :proposal
+  proposal      | "[groom] proposed"           | :then          | :proposal
+  veil          | "veil"                       | :later         | :proposal
+  wedding_cake  | "wedding cake"               | :later         | :proposal
+  invitations   | "invitations"                | :later         | :proposal
+  hymns         | "chose their hymns"          | :later         | :proposal
+  father        | "[father]"                   | :earlier       | :father_died
+  ward          | "[ailing father]"            | :earlier       | :father_died
+  funeral       | "funeral"                    | :then          | :father_died
+  mourning      | "[late father]"              | :no_earlier    | :father_died
+}
+
+fn Timing.holds(self, month: Month, milestone: Month) -> Bool {
+  match self {
+    :earlier => month < milestone
+    :then => month == milestone
+    :no_earlier => month >= milestone
+    :later => month > milestone
+  }
+}
+
+test "no memory can be given a date that the histories contradict" (seed: u32) {
+  family = family_of(seed)
+  text = whos_who(family)
+  met = Milestone.met.printed_in(text)
+  for scene in Scene.all {
+    cues = Cue.all.filter(cue => scene.memory.contains(cue.words))
+    dates = cues.map(cue => cue.milestone.printed_in(text))
+    has_both = scene.memory.contains("[bride]") and scene.memory.contains("[groom]")
+    for month in met - 48..family.wedding + 12 {
+      if not scene.fits(family, month) { continue }
+      for i, cue in cues { expect cue.timing.holds(month, dates[i]) }
+      if has_both and not cues.has(:unseen) { expect month > met }
+      if scene.place == :flat { expect month >= Milestone.moved_in.printed_in(text) }
+    }
+  }
+}
+
+test "every cue is in some memory, and every milestone's memory has a cue" {
+  for cue in Cue.all {
+    expect Scene.all.any(scene => scene.memory.contains(cue.words))
+  }
+
+  for scene in Scene.all {
+    is_milestone = Cue.all.any(cue => cue.timing == :then and scene.memory.contains(cue.words))
+    expect is_milestone == scene.occasion.happens_once()
+  }
+}
+
+test "the text gives each memory its own date, and ends with the histories" (seed: u32) {
+  var rng = random.new(seed)
+  tale = story.invent(edit rng)
+  text = tale.text()
+  expect date_after(text, "{tale.town},") == tale.family.wedding
+  for journey in tale.journeys {
+    for stop in journey.stops {
+      station = tale.stations[stop.scene.place]
+      var heading = "{station.name}, {date(stop.month)}"
+      if station.closure is some(closure) {
+        heading.add(" (Demolished {closure.month / 12}, now {closure.successor})")
+      }
+
+      expect text.contains("\n  {heading}\n    {tale.tell(stop.scene.memory)}\n")
+    }
+  }
+
+  for history in tale.family.histories() { expect text.contains("\n  {history.text}\n") }
+}
