@@ -31,15 +31,20 @@ fn main() -> u8 {
     }
   }
 
-  // The town is drawn from the seed first, so that it's the same whatever the vow.
   seed = options.seed else u64(Random.below(fresh_seeds))
-  var rng = random.new(seed)
-  town = chart.invent(edit rng)
-  phrases = vow.spoken(supplied else vow.usual(edit rng), town.story.family)
-  output = if options.text { town.story.text() } else { poster.render(town, phrases, seed) }
+  output = compose(seed, supplied, options.text)
   io.save_or_print(options.out?.path(), add => add(output)) catch e {
     return io.report(1, "sneeze: {e}")
   }
 
   0
+}
+
+// It can't reach the clock, fresh random numbers or anything else outside, so a seed repeats.
+fn compose(seed: u64, supplied: vow.Phrases?, as_text: Bool) -> Text uses nothing {
+  // The town is drawn from the seed first, so that it's the same whatever the vow.
+  var rng = random.new(seed)
+  town = chart.invent(edit rng)
+  phrases = vow.spoken(supplied else vow.usual(edit rng), town.story.family)
+  if as_text { town.story.text() } else { poster.render(town, phrases, seed) }
 }

@@ -10,6 +10,7 @@ import re
 import sys
 from collections import namedtuple
 from datetime import datetime
+from xml.etree.ElementTree import tostring
 
 from sheet import SVG, disc, draw, groups, numbers, run, walk, words
 
@@ -165,6 +166,18 @@ def check_panels(root, story, seed):
     assert (town, number) == (story.town.upper(), f"Map No. {seed}")
 
 
+def check_seed():
+    """The number on a fresh map draws it again, and another vow changes only the zones."""
+    fresh = run()
+    seed = re.search(rb">Map No\. (\d+)<", fresh).group(1).decode()
+    assert run("--seed", seed) == fresh, f"map {seed} doesn't repeat"
+
+    usual, vowed = draw("--seed", "4"), draw("--seed", "4", "--vow", "I, [bride], take you, [groom], for—")
+    for name in ("banner", "river", "scenery", "track", "station", "terminus", "legend"):
+        assert list(map(tostring, groups(usual, name))) == list(map(tostring, groups(vowed, name))), name
+    assert [words(zone)[1:] for zone in groups(vowed, "zone")] == [["I, Hattie,"], ["take you, Tom,"], ["for—"]]
+
+
 def main():
     for seed in range(*map(int, sys.argv[1:])) if sys.argv[1:] else range(8, 20):
         print("seed", seed, flush=True)
@@ -174,6 +187,7 @@ def main():
         stations = check_stations(root, story)
         check_tracks(root, story, stations)
         check_panels(root, story, seed)
+    check_seed()
 
 
 main()
