@@ -21,6 +21,16 @@ pub data Stop { scene: Scene, month: Month }
 pub type Journey { pub readonly speck: Speck, pub readonly stops: List<Stop> }
   // It starts where its speck comes from, and nothing has to carry the speck there.
   claim @stops.size > 0 and @stops[0].scene.place == @speck.source and @stops[0].scene.from is none
+  // Pollen starts under the limes, at the first quarrel.
+  claim if @speck == :pollen {
+    @stops[0].scene.place == :limes and @stops[0].scene.occasion == :quarrel
+  }
+  // Dust starts in her late father's wardrobe, and leaves by the borrowed jacket.
+  claim if @speck == :dust {
+    @stops[0].scene.place == :wardrobe
+      and @stops[0].scene.occasion == :mourning
+      and @stops[0].scene.to == :jacket
+  }
   // The memories are in order.
   claim every i in 1..@stops.size { @stops[i - 1].month < @stops[i].month }
   // What carries the speck away from one stop is what brings it to the next.
@@ -28,12 +38,17 @@ pub type Journey { pub readonly speck: Speck, pub readonly stops: List<Stop> }
 
 // Returns none unless the speck can start at this stop.
 pub fn Journey.begin(speck: Speck, stop: Stop) -> Journey? {
+  claim (result is not none) == (stop.scene.place == speck.source and stop.scene.from is none)
+  claim if result is some(begun) { begun.stops == [stop] and begun.speck == speck }
+
   if stop.scene.place != speck.source or stop.scene.from is not none { return none }
   Journey { speck, stops: [stop] }
 }
 
 // Returns the journey with one more stop, or none if the speck can't get there.
 pub fn Journey.then(self, stop: Stop) -> Journey? {
+  claim (result is not none)
+    == (@last_stop().month < stop.month and stop.scene.from == some(@carrier()))
   claim if result is some(longer) { longer.stops == @stops + [stop] and longer.speck == @speck }
 
   if stop.month <= @last_stop().month or stop.scene.from != some(@carrier()) { return none }

@@ -17,10 +17,24 @@ data Brief { family: read Family, earlier: [Journey], length: Int, must_meet: Bo
 // most one with each. That lets them fan out around the terminus, with no crossing but at a
 // station. Returns none if the first lines leave nothing for the later ones.
 pub fn find(edit rng: Rng, family: Family) -> List<Journey>? {
-  others = Speck.all.filter(speck => speck is not :pollen | :dust)
-  specks = shuffled(edit rng, rng.sample(others, line_count - 2) + [Speck.pollen, Speck.dust])
+  // There are five lines, each for its own speck, and Pollen and Dust are always among them.
+  claim if result is some(lines) {
+    lines.size == 5
+      and lines.any(line => line.speck == :pollen)
+      and lines.any(line => line.speck == :dust)
+  }
+
+  claim if result is some(lines) {
+    every i in 0..lines.size {
+      every j in 0..i { lines[i].speck != lines[j].speck }
+    }
+  }
+
+  specks = choose_specks(edit rng)
   var journeys = List<Journey>(), interchanges = 0
-  for speck in specks {
+  for done, speck in specks {
+    invariant journeys.size == done and every i in 0..done { journeys[i].speck == specks[i] }
+
     brief = Brief { family, earlier: journeys, length: rng.between(5, 6), must_meet: true }
     meeting = if journeys.is_empty() { none } else { search(edit rng, brief, speck, none) }
     if meeting is not none { interchanges += 1 }
@@ -32,8 +46,21 @@ pub fn find(edit rng: Rng, family: Family) -> List<Journey>? {
   journeys
 }
 
+fn choose_specks(edit rng: Rng) -> List<Speck> {
+  claim result.size == 5 and result.has(:pollen) and result.has(:dust)
+  claim every i in 0..result.size {
+    every j in 0..i { result[i] != result[j] }
+  }
+
+  others = Speck.all.filter(speck => speck is not :pollen | :dust)
+  shuffled(edit rng, rng.sample(others, line_count - 2) + [Speck.pollen, Speck.dust])
+}
+
 // Tries every way of going on from `so_far`, in a random order.
 fn search(edit rng: Rng, brief: Brief, speck: Speck, so_far: Journey?) -> Journey? {
+  proved require if so_far is some(journey) { journey.speck == speck }
+  claim if result is some(whole) { whole.speck == speck }
+
   stops: [Stop] = if so_far is some(journey) { journey.stops } else { [] }
   if so_far is some(journey) and stops.size == brief.length {
     is_wanted = can_arrive(journey, brief.family) and (brief.has_met(stops) or not brief.must_meet)

@@ -33,6 +33,10 @@ const blessings: List<Text> = [
 pub fn invent(edit rng: Rng) -> Story {
   claim is_consistent(result)
 
+  // Every town has a Pollen Line and a Dust Line.
+  claim result.journeys.any(line => line.speck == :pollen)
+  claim result.journeys.any(line => line.speck == :dust)
+
   household = family.invent(edit rng)
   var found: List<Journey>? = none
   while found is none { found = routes.find(edit rng, household) }
