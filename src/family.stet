@@ -118,6 +118,21 @@ pub fn Family.called(self, role: Role) -> Text {
 // Where someone is in a given month. Only those who are `about` can go around the town.
 pub type Whereabouts = not_yet | about | absent | ailing | late
 
+// Whether the bare dates bear out what a memory says of someone.
+pub spec fn Family.bears_out(self, role: Role, whereabouts: Whereabouts, month: Month) -> Bool {
+  life = @lives[Int(role)]
+  is_dead = life.died is some(died) and died <= month
+  is_at_sea = role == :groom and @sailed < month < @returned
+  has_come = life.born < month and (role != :dog or @adopted <= month)
+  match whereabouts {
+    :not_yet => not is_dead
+    :about => has_come and not is_dead and not is_at_sea
+    :absent => is_at_sea
+    :ailing => life.died is some(died) and died - 12 < month < died
+    :late => is_dead
+  }
+}
+
 pub fn Family.whereabouts(self, role: Role, month: Month) -> Whereabouts {
   // Nobody goes around the town before they're born, after they've died or while they're at sea.
   claim if result == :about {
@@ -128,6 +143,7 @@ pub fn Family.whereabouts(self, role: Role, month: Month) -> Whereabouts {
 
   // Nobody is mourned while they're alive.
   claim (result == :late) == (@life(role).died is some(died) and died <= month)
+  claim @bears_out(role, result, month)
 
   life = @life(role)
   if life.died is some(died) {

@@ -13,6 +13,11 @@ const min_interchanges = 3
 // What's wanted of the line that's being added to `earlier`.
 data Brief { family: read Family, earlier: [Journey], length: Int, must_meet: Bool }
 
+// Every memory agrees with the family's dates.
+pub spec fn are_true_of(stops: [Stop], family: Family) -> Bool {
+  every stop in stops { stop.scene.is_true_in(family, stop.month) }
+}
+
 // Returns the journeys in an order in which each shares places only with those beside it, and at
 // most one with each. That lets them fan out around the terminus, with no crossing but at a
 // station. Returns none if the first lines leave nothing for the later ones.
@@ -30,10 +35,19 @@ pub fn find(edit rng: Rng, family: Family) -> List<Journey>? {
     }
   }
 
+  claim if result is some(lines) {
+    every line in lines {
+      5 <= line.stops.size <= 6 and are_true_of(line.stops, family)
+    }
+  }
+
   specks = choose_specks(edit rng)
   var journeys = List<Journey>(), interchanges = 0
   for done, speck in specks {
     invariant journeys.size == done and every i in 0..done { journeys[i].speck == specks[i] }
+    invariant every line in journeys {
+      5 <= line.stops.size <= 6 and are_true_of(line.stops, family)
+    }
 
     brief = Brief { family, earlier: journeys, length: rng.between(5, 6), must_meet: true }
     meeting = if journeys.is_empty() { none } else { search(edit rng, brief, speck, none) }
@@ -58,8 +72,12 @@ fn choose_specks(edit rng: Rng) -> List<Speck> {
 
 // Tries every way of going on from `so_far`, in a random order.
 fn search(edit rng: Rng, brief: Brief, speck: Speck, so_far: Journey?) -> Journey? {
-  proved require if so_far is some(journey) { journey.speck == speck }
-  claim if result is some(whole) { whole.speck == speck }
+  proved require if so_far is some(journey) {
+    journey.speck == speck and are_true_of(journey.stops, brief.family)
+  }
+
+  claim if result is some(whole) { whole.speck == speck and whole.stops.size == brief.length }
+  claim if result is some(whole) { are_true_of(whole.stops, brief.family) }
 
   stops: [Stop] = if so_far is some(journey) { journey.stops } else { [] }
   if so_far is some(journey) and stops.size == brief.length {
@@ -118,6 +136,8 @@ fn Brief.allows(self, stops: [Stop], scene: Scene) -> Bool {
 
 // Picks a month after the last stop's, and early enough to leave time for the stops to come.
 fn Brief.choose_month(self, edit rng: Rng, stops: [Stop], scene: Scene) -> Month? {
+  claim if result is some(month) { scene.is_true_in(@family, month) }
+
   (first, last) = scene.occasion.span(@family)
   start = if stops.last() is some(stop) { max(first, stop.month + 1) } else { first }
   var months = List<Month>()

@@ -204,9 +204,16 @@ const casts: List<List<Mention>> = Scene.all.map(scene => {
   mentions("{scene.from?.ride else ""} {scene.memory} {scene.to.ride}")
 })
 
+// The memory has the right date for its occasion, and everyone in it is where it says they are.
+pub spec fn Scene.is_true_in(self, family: Family, month: Month) -> Bool {
+  @occasion.is_true_in(family, month) and every mention in casts[Int(self)] {
+    family.bears_out(mention.role, mention.whereabouts, month)
+  }
+}
+
 // Whether this could have happened to the family in that month.
 pub fn Scene.fits(self, family: Family, month: Month) -> Bool {
-  claim if result { @occasion.is_true_in(family, month) }
+  claim if result { @is_true_in(family, month) }
 
   (first, last) = @occasion.span(family)
   first <= month <= last and @season.includes(month) and are_true(casts[Int(self)], family, month)

@@ -37,6 +37,23 @@ pub fn invent(edit rng: Rng) -> Story {
   claim result.journeys.any(line => line.speck == :pollen)
   claim result.journeys.any(line => line.speck == :dust)
 
+  // Every memory agrees with the family's dates, and is from before the wedding.
+  claim every line in result.journeys { routes.are_true_of(line.stops, result.family) }
+  claim every line in result.journeys {
+    every stop in line.stops { stop.month < result.family.wedding }
+  }
+
+  // Pollen sets out in the month of the quarrel, and Dust after her father has died.
+  claim every line in result.journeys {
+    if line.speck == :pollen { line.stops[0].month == result.family.quarrel }
+  }
+
+  claim every line in result.journeys {
+    if line.speck == :dust {
+      result.family.life(:father).died is some(died) and died < line.stops[0].month
+    }
+  }
+
   household = family.invent(edit rng)
   var found: List<Journey>? = none
   while found is none { found = routes.find(edit rng, household) }

@@ -24,6 +24,10 @@ pub fn mentions(template: Str) -> List<Mention> {
 }
 
 pub fn are_true(cast: [Mention], family: Family, month: Month) -> Bool {
+  claim if result {
+    every mention in cast { family.bears_out(mention.role, mention.whereabouts, month) }
+  }
+
   cast.all(mention => family.whereabouts(mention.role, month) == mention.whereabouts)
 }
 
