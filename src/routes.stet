@@ -18,6 +18,32 @@ pub spec fn are_true_of(stops: [Stop], family: Family) -> Bool {
   every stop in stops { stop.scene.is_true_in(family, stop.month) }
 }
 
+// The two don't use the same carrier, or tell the same milestone.
+spec fn are_distinct(a: Scene, b: Scene) -> Bool {
+  is_milestone =
+    a.occasion is :quarrel | :sailing | :homecoming | :funeral | :moving_day | :adoption | :proposal
+  a.to != b.to and not (is_milestone and a.occasion == b.occasion)
+}
+
+// The scene doesn't take its line back to a place, or repeat anything from that line or the earlier
+// ones.
+spec fn is_new(scene: Scene, stops: [Stop], earlier: [Journey]) -> Bool {
+  (every stop in stops {
+    stop.scene.place != scene.place and are_distinct(stop.scene, scene)
+  })
+    and every other in earlier {
+      every stop in other.stops { are_distinct(stop.scene, scene) }
+    }
+}
+
+spec fn are_new(stops: [Stop], earlier: [Journey]) -> Bool {
+  every i in 0..stops.size { is_new(stops[i].scene, stops[..i], earlier) }
+}
+
+pub spec fn repeat_nothing(lines: [Journey]) -> Bool {
+  every i in 0..lines.size { are_new(lines[i].stops, lines[..i]) }
+}
+
 // Returns the journeys in an order in which each shares places only with those beside it, and at
 // most one with each. That lets them fan out around the terminus, with no crossing but at a
 // station. Returns none if the first lines leave nothing for the later ones.
@@ -41,10 +67,17 @@ pub fn find(edit rng: Rng, family: Family) -> List<Journey>? {
     }
   }
 
+  claim if result is some(lines) { repeat_nothing(lines) }
+  claim if result is some(lines) {
+    every line in lines { line.carrier().comes_to_wedding() }
+  }
+
   specks = choose_specks(edit rng)
   var journeys = List<Journey>(), interchanges = 0
   for done, speck in specks {
     invariant journeys.size == done and every i in 0..done { journeys[i].speck == specks[i] }
+    invariant repeat_nothing(journeys)
+    invariant every line in journeys { line.carrier().comes_to_wedding() }
     invariant every line in journeys {
       5 <= line.stops.size <= 6 and are_true_of(line.stops, family)
     }
@@ -76,6 +109,9 @@ fn search(edit rng: Rng, brief: Brief, speck: Speck, so_far: Journey?) -> Journe
     journey.speck == speck and are_true_of(journey.stops, brief.family)
   }
 
+  proved require if so_far is some(journey) { are_new(journey.stops, brief.earlier) }
+  claim if result is some(whole) { are_new(whole.stops, brief.earlier) }
+  claim if result is some(whole) { whole.carrier().comes_to_wedding() }
   claim if result is some(whole) { whole.speck == speck and whole.stops.size == brief.length }
   claim if result is some(whole) { are_true_of(whole.stops, brief.family) }
 
@@ -96,10 +132,16 @@ fn search(edit rng: Rng, brief: Brief, speck: Speck, so_far: Journey?) -> Journe
     stop = Stop { scene, month }
     longer = if so_far is some(journey) { journey.then(stop) } else { Journey.begin(speck, stop) }
     if longer is none { panic("the scene and its month were chosen to follow on") }
+    proof stay_new(stops, stop, brief.earlier)
     if search(edit rng, brief, speck, longer) is some(whole) { return whole }
   }
 
   none
+}
+
+proof fn stay_new(stops: [Stop], stop: Stop, earlier: [Journey]) {
+  require are_new(stops, earlier), is_new(stop.scene, stops, earlier)
+  claim are_new(stops + [stop], earlier)
 }
 
 // Whether the journey's last carrier can bring the speck to the wedding.
@@ -111,6 +153,8 @@ pub fn can_arrive(journey: Journey, family: Family) -> Bool {
 
 // Two scenes can't both be told if they'd give one thing two histories, or one event two versions.
 pub fn clash(a: Scene, b: Scene) -> Bool {
+  claim result == not are_distinct(a, b)
+
   a.to == b.to or (a.occasion == b.occasion and a.occasion.happens_once())
 }
 
@@ -119,6 +163,8 @@ fn Brief.has_met(self, stops: [Stop]) -> Bool {
 }
 
 fn Brief.allows(self, stops: [Stop], scene: Scene) -> Bool {
+  claim if result { is_new(scene, stops, @earlier) }
+
   if stops.any(stop => stop.scene.place == scene.place or clash(stop.scene, scene)) { return false }
   if @earlier.any(other => other.stops.any(stop => clash(stop.scene, scene))) { return false }
   for index, other in @earlier {

@@ -43,6 +43,8 @@ pub fn invent(edit rng: Rng) -> Story {
     every stop in line.stops { stop.month < result.family.wedding }
   }
 
+  claim routes.repeat_nothing(result.journeys)
+
   // Pollen sets out in the month of the quarrel, and Dust after her father has died.
   claim every line in result.journeys {
     if line.speck == :pollen { line.stops[0].month == result.family.quarrel }
