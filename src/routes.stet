@@ -1,11 +1,12 @@
 // Searches the scenes for a set of journeys that can all be true at once.
 import random { Rng }
 import ./calendar { Month }
+import ./carriers { Carrier }
 import ./chance { shuffled }
 import ./family { Family }
 import ./journey { Journey, Speck, Stop }
 import ./scenes { Scene }
-import ./wording { are_true, mentions }
+import ./wording { Mention, are_true, mentions }
 
 const line_count = 5
 const min_interchanges = 3
@@ -69,7 +70,7 @@ pub fn find(edit rng: Rng, family: Family) -> List<Journey>? {
 
   claim if result is some(lines) { repeat_nothing(lines) }
   claim if result is some(lines) {
-    every line in lines { line.carrier().comes_to_wedding() }
+    every line in lines { is_at_wedding(line.carrier(), family) }
   }
 
   specks = choose_specks(edit rng)
@@ -77,7 +78,7 @@ pub fn find(edit rng: Rng, family: Family) -> List<Journey>? {
   for done, speck in specks {
     invariant journeys.size == done and every i in 0..done { journeys[i].speck == specks[i] }
     invariant repeat_nothing(journeys)
-    invariant every line in journeys { line.carrier().comes_to_wedding() }
+    invariant every line in journeys { is_at_wedding(line.carrier(), family) }
     invariant every line in journeys {
       5 <= line.stops.size <= 6 and are_true_of(line.stops, family)
     }
@@ -111,7 +112,7 @@ fn search(edit rng: Rng, brief: Brief, speck: Speck, so_far: Journey?) -> Journe
 
   proved require if so_far is some(journey) { are_new(journey.stops, brief.earlier) }
   claim if result is some(whole) { are_new(whole.stops, brief.earlier) }
-  claim if result is some(whole) { whole.carrier().comes_to_wedding() }
+  claim if result is some(whole) { is_at_wedding(whole.carrier(), brief.family) }
   claim if result is some(whole) { whole.speck == speck and whole.stops.size == brief.length }
   claim if result is some(whole) { are_true_of(whole.stops, brief.family) }
 
@@ -144,11 +145,22 @@ proof fn stay_new(stops: [Stop], stop: Stop, earlier: [Journey]) {
   claim are_new(stops + [stop], earlier)
 }
 
+// The people who have to be at the wedding for each carrier to arrive.
+const escorts: List<List<Mention>> =
+  Carrier.all.map(carrier => mentions("{carrier.ride} {carrier.arrival}"))
+
+pub spec fn is_at_wedding(carrier: Carrier, family: Family) -> Bool {
+  carrier.comes_to_wedding() and every mention in escorts[Int(carrier)] {
+    family.bears_out(mention.role, mention.whereabouts, family.wedding)
+  }
+}
+
 // Whether the journey's last carrier can bring the speck to the wedding.
 pub fn can_arrive(journey: Journey, family: Family) -> Bool {
+  claim if result { is_at_wedding(journey.carrier(), family) }
+
   carrier = journey.carrier()
-  carrier.comes_to_wedding()
-    and are_true(mentions("{carrier.ride} {carrier.arrival}"), family, family.wedding)
+  carrier.comes_to_wedding() and are_true(escorts[Int(carrier)], family, family.wedding)
 }
 
 // Two scenes can't both be told if they'd give one thing two histories, or one event two versions.

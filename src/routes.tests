@@ -1,5 +1,5 @@
 import random
-import ./family { invent }
+import ./family { Role, invent }
 
 test "lines share places only with their neighbours, and once at most" (seed: u32) {
   var rng = random.new(seed)
@@ -27,3 +27,15 @@ test "the search succeeds often, and gives nearly every scene a turn" {
 }
 
 expect clash(:wrong_woman, :welcome) and clash(:comet, :dryer) and not clash(:comet, :fog)
+
+test "Grandad's cap comes to the wedding only if he's alive" {
+  var rng = random.new(1)
+  family = invent(edit rng)
+  sawdust = Journey.begin(:sawdust, Stop { scene: :canoe, month: family.met - 1 })
+    else panic("it can start")
+  var household = copy family
+  household.lives[Int(Role.grandad)].died = none
+  expect can_arrive(sawdust, household)
+  household.lives[Int(Role.grandad)].died = family.wedding - 12
+  expect not can_arrive(sawdust, household)
+}

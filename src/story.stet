@@ -45,6 +45,8 @@ pub fn invent(edit rng: Rng) -> Story {
 
   claim routes.repeat_nothing(result.journeys)
 
+  claim every line in result.journeys { routes.is_at_wedding(line.carrier(), result.family) }
+
   // Pollen sets out in the month of the quarrel, and Dust after her father has died.
   claim every line in result.journeys {
     if line.speck == :pollen { line.stops[0].month == result.family.quarrel }

@@ -39,9 +39,29 @@ test "nobody is in a memory that they couldn't have been in" (seed: u32) {
   }
 }
 
+// The proofs take the lists of who's in each scene on trust, so this reads the finished words.
+test "nothing is brought to a stop or the wedding by someone who's dead or away" (seed: u32) {
+  story = story_of(seed)
+  household = story.family
+  for journey in story.journeys {
+    for i, stop in journey.stops {
+      next = journey.stops.get(i + 1)
+      month = next?.month else household.wedding
+      carrier = stop.scene.to
+      words =
+        story.tell(if next is none { "{carrier.ride} {carrier.arrival}" } else { "{carrier.ride}" })
+      for role in Role.all {
+        if not words.contains(household.called(role)) { continue }
+        expect not (household.life(role).died is some(died) and died <= month)
+        expect not (role == :groom and household.sailed < month < household.returned)
+      }
+    }
+  }
+}
+
 test "whoever says bless you is at the wedding" (seed: u32) {
   household = story_of(seed).family
-  for words in blessings {
+  for words in blessings + [sneezes] {
     expect wording.are_true(wording.mentions(words), household, household.wedding)
   }
 }
