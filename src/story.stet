@@ -30,6 +30,12 @@ const blessings: List<Text> = [
   "[gran] said it a moment early, having seen it coming for years.",
 ]
 
+// The stop has a station, which hasn't been demolished by the month of its memory.
+spec fn is_standing(stations: Map<Place, Station>, stop: Stop) -> Bool {
+  stations.get(stop.scene.place) is some(station)
+    and not (station.closure is some(closure) and closure.month <= stop.month)
+}
+
 pub fn invent(edit rng: Rng) -> Story {
   claim is_consistent(result)
 
@@ -46,6 +52,10 @@ pub fn invent(edit rng: Rng) -> Story {
   claim routes.repeat_nothing(result.journeys)
 
   claim every line in result.journeys { routes.is_at_wedding(line.carrier(), result.family) }
+
+  claim every line in result.journeys {
+    every stop in line.stops { is_standing(result.stations, stop) }
+  }
 
   // Pollen sets out in the month of the quarrel, and Dust after her father has died.
   claim every line in result.journeys {
@@ -85,14 +95,25 @@ fn town_name(edit rng: Rng) -> Text {
 // Names each place that's visited, and demolishes a few of them once the stories are done with
 // them.
 fn name_stations(edit rng: Rng, journeys: [Journey], wedding: Month) -> Map<Place, Station> {
-  var last_visits = Map<Place, Month>()
-  for stop in all_stops(journeys) {
-    edit last_visit = last_visits.get_or_insert(stop.scene.place, stop.month)
-    last_visit = max(last_visit, stop.month)
+  claim every line in journeys {
+    every stop in line.stops { is_standing(result, stop) }
   }
 
+  claim every _, station in result {
+    if station.closure is some(closure) { closure.month < wedding }
+  }
+
+  last_visits = last_visits_of(all_stops(journeys))
+  places = shuffled(edit rng, last_visits.keys())
   var stations = Map<Place, Station>(), to_close = rng.between(3, 5)
-  for place in shuffled(edit rng, last_visits.keys()) {
+  for done, place in places {
+    invariant every named in places[..done] { stations.has(named) }
+    invariant every named, station in stations {
+      if station.closure is some(closure) {
+        last_visits.get(named) is some(last) and last < closure.month < wedding
+      }
+    }
+
     var station = Station { name: one_of(edit rng, place.names).replace("'", "’") }
     soonest = last_visits[place] + 6
     if to_close > 0 and place.can_be_demolished() and soonest < wedding {
@@ -107,7 +128,27 @@ fn name_stations(edit rng: Rng, journeys: [Journey], wedding: Month) -> Map<Plac
   stations
 }
 
-fn all_stops(journeys: [Journey]) -> List<Stop> { journeys.flat_map(journey => journey.stops) }
+fn last_visits_of(stops: [Stop]) -> Map<Place, Month> {
+  claim every stop in stops {
+    result.get(stop.scene.place) is some(last) and stop.month <= last
+  }
+
+  var last_visits = Map<Place, Month>()
+  for stop in stops {
+    edit last_visit = last_visits.get_or_insert(stop.scene.place, stop.month)
+    last_visit = max(last_visit, stop.month)
+  }
+
+  last_visits
+}
+
+fn all_stops(journeys: [Journey]) -> List<Stop> {
+  claim every line in journeys {
+    every stop in line.stops { result.has(stop) }
+  }
+
+  journeys.flat_map(journey => journey.stops)
+}
 
 // Checks the whole story against the family's dates, the town's, and itself.
 pub fn is_consistent(story: Story) -> Bool {
