@@ -3,7 +3,7 @@ import math { pi }
 import random { Rng }
 import ./geometry { Point, origin }
 import ./ground
-import ./journey { Journey, Speck }
+import ./journey { Journey, Speck, Stop }
 import ./places { Place }
 
 pub type Site = terminus | bless_you | stop(Place)
@@ -24,8 +24,51 @@ pub fn Node.radius(self) -> Int {
   if @site is :terminus { ground.terminus_radius } else if @is_interchange { 19 } else { 13 }
 }
 
+// No two nodes stand for the same site, so lines that share a place have to share its node.
+pub spec fn are_unique(nodes: [Node]) -> Bool {
+  every i in 0..nodes.size {
+    every j in 0..i { nodes[i].site != nodes[j].site }
+  }
+}
+
+spec fn stands_for(nodes: [Node], node: Int, site: Site) -> Bool {
+  0 <= node < nodes.size and nodes[node].site == site
+}
+
+// The link takes the line's speck from that stop to the next, or from its last stop to Ah.
+spec fn is_leg(nodes: [Node], link: Link, line: Journey, stop: Int) -> Bool {
+  0 <= stop < line.stops.size
+    and link.speck == some(line.speck)
+    and stands_for(nodes, link.from, :stop(line.stops[stop].scene.place))
+    and stands_for(
+      nodes,
+      link.to,
+      if stop + 1 < line.stops.size { :stop(line.stops[stop + 1].scene.place) } else { :terminus },
+    )
+}
+
+// The first link is the thin line out. The rest are the legs of the journeys, with none left out.
+pub spec fn Network.follows(self, lines: [Journey]) -> Bool {
+  @links.size > 0
+    and @links[0].speck is none
+    and stands_for(@nodes, @links[0].from, :terminus)
+    and stands_for(@nodes, @links[0].to, :bless_you)
+    and (every i in 1..@links.size {
+      any line in lines {
+        any stop in 0..line.stops.size { is_leg(@nodes, @links[i], line, stop) }
+      }
+    })
+    and every line in lines {
+      every stop in 0..line.stops.size {
+        any link in @links { is_leg(@nodes, link, line, stop) }
+      }
+    }
+}
+
 // `journeys` have to be in the order that `routes.find` gives.
 pub fn sketch(edit rng: Rng, journeys: [Journey]) -> Network {
+  claim are_unique(result.nodes) and result.follows(journeys)
+
   var network = connect(journeys)
   network.fan_out(edit rng, journeys)
   network
@@ -34,33 +77,68 @@ pub fn sketch(edit rng: Rng, journeys: [Journey]) -> Network {
 // A place gets one node, however many lines visit it, and that's the only way for lines to share
 // one.
 fn connect(journeys: [Journey]) -> Network {
-  var nodes: List<Node> = [Node { site: :terminus }, Node { site: :bless_you }]
-  var links: List<Link> = [Link { from: terminus, to: bless_you, speck: none }]
-  for journey in journeys {
-    var path = List<Size>()
-    for stop in journey.stops {
-      site = Site.stop(stop.scene.place)
-      if nodes.find_where(node => node.site == site) is some(index) {
-        nodes[index].is_interchange = true
-        path.push(index)
-      } else {
-        path.push(nodes.size)
-        nodes.push(Node { site })
-      }
-    }
+  claim are_unique(result.nodes) and result.follows(journeys)
 
-    for i, from in path {
-      links.push(
-        if path.get(i + 1) is some(to) {
-          Link { from, to, speck: journey.speck, next: links.size + 1 }
-        } else {
-          Link { from, to: terminus, speck: journey.speck }
-        }
-      )
+  var network = Network {
+    nodes: [Node { site: :terminus }, Node { site: :bless_you }],
+    links: [Link { from: terminus, to: bless_you, speck: none }],
+  }
+
+  for done, journey in journeys {
+    invariant are_unique(network.nodes) and stands_for(network.nodes, terminus, :terminus)
+    invariant network.follows(journeys[..done])
+
+    network.add_line(journey)
+  }
+
+  network
+}
+
+spec fn keeps_sites(before: [Node], after: [Node]) -> Bool {
+  before.size <= after.size and every i in 0..before.size { after[i].site == before[i].site }
+}
+
+fn Network.add_line(edit self, journey: Journey) {
+  proved require are_unique(@nodes) and stands_for(@nodes, terminus, :terminus)
+  claim are_unique(@nodes) and keeps_sites(old @nodes, @nodes)
+  claim @links.size == (old @links).size + journey.stops.size
+  claim every i in 0..(old @links).size { @links[i] == (old @links)[i] }
+  claim every i in 0..journey.stops.size {
+    is_leg(@nodes, @links[(old @links).size + i], journey, i)
+  }
+
+  path = call_at(edit @nodes, journey.stops)
+  for i, from in path {
+    @links.push(
+      if path.get(i + 1) is some(to) {
+        Link { from, to, speck: journey.speck, next: @links.size + 1 }
+      } else {
+        Link { from, to: terminus, speck: journey.speck }
+      }
+    )
+  }
+}
+
+// Returns the node for each stop, and adds those that are new.
+fn call_at(edit nodes: List<Node>, stops: [Stop]) -> List<Size> {
+  proved require are_unique(nodes)
+  claim are_unique(nodes) and keeps_sites(old nodes, nodes)
+  claim result.size == stops.size
+  claim every i in 0..stops.size { stands_for(nodes, result[i], :stop(stops[i].scene.place)) }
+
+  var path = List<Size>()
+  for stop in stops {
+    site = Site.stop(stop.scene.place)
+    if nodes.find_where(node => node.site == site) is some(index) {
+      nodes[index].is_interchange = true
+      path.push(index)
+    } else {
+      path.push(nodes.size)
+      nodes.push(Node { site })
     }
   }
 
-  Network { nodes, links }
+  path
 }
 
 // The most links that lie between a node and Ah, or between it and the start of a line.
@@ -85,6 +163,9 @@ fn Network.lines_at(self, node: Int) -> List<Speck?> {
 // Gives each line a lane, which is a wedge of the town, and each station a place in its lane. An
 // interchange is between two lanes, and its lines trade lanes there if no later one needs them.
 fn Network.fan_out(edit self, edit rng: Rng, journeys: [Journey]) {
+  claim @links == old @links
+  claim @nodes.size == (old @nodes).size and keeps_sites(old @nodes, @nodes)
+
   var lanes: List<Speck?> = journeys.map(journey => some(journey.speck))
   var gaps: List<Int> = [0, lanes.size]
   for i in 1..journeys.size {
