@@ -5,8 +5,9 @@ import ./geometry { Point, Shape }
 import ./ground
 import ./labels { Label, label }
 import ./layout { Layout, arrange }
-import ./network { Network, sketch }
+import ./network { Network, are_unique, sketch }
 import ./river { Terrain }
+import ./routes { are_five_lines }
 import ./scenery { Feature }
 import ./story { Story }
 
@@ -18,6 +19,9 @@ pub type Chart {
   pub readonly river: List<Point>,
   pub readonly scenery: List<Feature>,
 }
+  // Only a Chart can be drawn, so these hold of every map.
+  claim @story.holds_together() and @story.has_pollen_and_dust() and are_five_lines(@story.journeys)
+  claim are_unique(@network.nodes) and @network.follows(@story.journeys)
 
 // About half of all tries work out. A story that fails this often is given up for another.
 const tries_per_story = 3
@@ -36,6 +40,10 @@ pub fn invent(edit rng: Rng) -> Chart {
 }
 
 fn attempt(edit rng: Rng, story: Story) -> Chart? {
+  proved require story.holds_together()
+    and story.has_pollen_and_dust()
+    and are_five_lines(story.journeys)
+
   network = sketch(edit rng, story.journeys)
   labels = network.nodes.map(node => label(story, node.site))
   layout = try arrange(edit rng, network, labels)

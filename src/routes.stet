@@ -45,32 +45,26 @@ pub spec fn repeat_nothing(lines: [Journey]) -> Bool {
   every i in 0..lines.size { are_new(lines[i].stops, lines[..i]) }
 }
 
+// Each line has its own speck, and five or six stops.
+pub spec fn are_five_lines(lines: [Journey]) -> Bool {
+  lines.size == 5 and every i in 0..5 {
+    5 <= lines[i].stops.size <= 6 and every j in 0..i { lines[j].speck != lines[i].speck }
+  }
+}
+
 // Returns the journeys in an order in which each shares places only with those beside it, and at
 // most one with each. That lets them fan out around the terminus, with no crossing but at a
 // station. Returns none if the first lines leave nothing for the later ones.
 pub fn find(edit rng: Rng, family: Family) -> List<Journey>? {
-  // There are five lines, each for its own speck, and Pollen and Dust are always among them.
+  claim if result is some(lines) { are_five_lines(lines) and repeat_nothing(lines) }
   claim if result is some(lines) {
-    lines.size == 5
-      and lines.any(line => line.speck == :pollen)
-      and lines.any(line => line.speck == :dust)
-  }
-
-  claim if result is some(lines) {
-    every i in 0..lines.size {
-      every j in 0..i { lines[i].speck != lines[j].speck }
-    }
+    lines.any(line => line.speck == :pollen) and lines.any(line => line.speck == :dust)
   }
 
   claim if result is some(lines) {
     every line in lines {
-      5 <= line.stops.size <= 6 and are_true_of(line.stops, family)
+      are_true_of(line.stops, family) and is_at_wedding(line.carrier(), family)
     }
-  }
-
-  claim if result is some(lines) { repeat_nothing(lines) }
-  claim if result is some(lines) {
-    every line in lines { is_at_wedding(line.carrier(), family) }
   }
 
   specks = choose_specks(edit rng)

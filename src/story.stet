@@ -2,7 +2,7 @@
 import random { Rng }
 import ./calendar { Month, date, year }
 import ./chance { one_of, shuffled }
-import ./family { Family }
+import ./family { Family, Role }
 import ./journey { Journey, Stop }
 import ./places { Place }
 import ./routes
@@ -36,37 +36,32 @@ spec fn is_standing(stations: Map<Place, Station>, stop: Stop) -> Bool {
     and not (station.closure is some(closure) and closure.month <= stop.month)
 }
 
+// The lives never contradict each other.
+pub spec fn Story.holds_together(self) -> Bool {
+  routes.repeat_nothing(@journeys) and every line in @journeys {
+    routes.are_true_of(line.stops, @family)
+      and routes.is_at_wedding(line.carrier(), @family)
+      and every stop in line.stops {
+        stop.month < @family.wedding and is_standing(@stations, stop)
+      }
+  }
+}
+
+// Pollen sets out in the month of the quarrel, and Dust after her father has died.
+pub spec fn Story.has_pollen_and_dust(self) -> Bool {
+  father = @family.lives[Int(Role.father)]
+  (any line in @journeys {
+    line.speck == :pollen and line.stops[0].month == @family.quarrel
+  })
+    and any line in @journeys {
+      line.speck == :dust and father.died is some(died) and died < line.stops[0].month
+    }
+}
+
 pub fn invent(edit rng: Rng) -> Story {
   claim is_consistent(result)
-
-  // Every town has a Pollen Line and a Dust Line.
-  claim result.journeys.any(line => line.speck == :pollen)
-  claim result.journeys.any(line => line.speck == :dust)
-
-  // Every memory agrees with the family's dates, and is from before the wedding.
-  claim every line in result.journeys { routes.are_true_of(line.stops, result.family) }
-  claim every line in result.journeys {
-    every stop in line.stops { stop.month < result.family.wedding }
-  }
-
-  claim routes.repeat_nothing(result.journeys)
-
-  claim every line in result.journeys { routes.is_at_wedding(line.carrier(), result.family) }
-
-  claim every line in result.journeys {
-    every stop in line.stops { is_standing(result.stations, stop) }
-  }
-
-  // Pollen sets out in the month of the quarrel, and Dust after her father has died.
-  claim every line in result.journeys {
-    if line.speck == :pollen { line.stops[0].month == result.family.quarrel }
-  }
-
-  claim every line in result.journeys {
-    if line.speck == :dust {
-      result.family.life(:father).died is some(died) and died < line.stops[0].month
-    }
-  }
+  claim result.holds_together() and result.has_pollen_and_dust()
+  claim routes.are_five_lines(result.journeys)
 
   household = family.invent(edit rng)
   var found: List<Journey>? = none
