@@ -1,6 +1,6 @@
 // A story with everything in its place, checked and ready to draw.
 import random { Rng }
-import ./clearance { names_are_clear, tracks_meet_only_at_stations }
+import ./clearance { is_clear, joins, names_are_clear, tracks_meet_only_at_stations }
 import ./geometry { Point, Shape }
 import ./ground
 import ./labels { Label, label }
@@ -27,13 +27,14 @@ pub type Chart {
 const tries_per_story = 3
 
 pub fn invent(edit rng: Rng) -> Chart {
-  claim is_legible(result)
+  claim is_legible(result) and is_faithful(result)
 
   loop {
     tale = story.invent(edit rng)
     for _ in 0..tries_per_story {
       chart = attempt(edit rng, tale) else continue
       if not is_legible(chart) { panic("the layout broke a rule of the drawing") }
+      if not is_faithful(chart) { panic("the layout isn't of this network") }
       return chart
     }
   }
@@ -76,6 +77,30 @@ pub fn is_legible(chart: Chart) -> Bool {
   names.all(name => name.is_inside(ground.frame))
     and names_are_clear(names + [ground.aisle], obstacles(chart.network, chart.layout))
     and tracks_meet_only_at_stations(chart.layout.runs)
+}
+
+// Checks what `is_legible` takes on trust: that the layout's tracks and boxes are those of the
+// network's links and the stations' labels.
+pub fn is_faithful(chart: Chart) -> Bool {
+  Layout { spots, runs } = chart.layout
+  rings = markers(chart.network, chart.layout)
+  for index, link in chart.network.links {
+    track = runs.filter(run => run.link == index)
+    if not joins(track, spots[link.from].at, spots[link.to].at) { return false }
+    for node, ring in rings {
+      if node == link.from or node == link.to { continue }
+      if not is_clear(ring, track.map(run => run.shape())) { return false }
+    }
+  }
+
+  for node, Label { block, .. } in chart.labels {
+    box = spots[node].label
+    if box.x.high - box.x.low < block.width or box.y.high - box.y.low < block.height {
+      return false
+    }
+  }
+
+  names_are_clear(rings, [])
 }
 
 // This leaves out Ah, whose name is inside its ring.

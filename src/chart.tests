@@ -21,3 +21,39 @@ test "the last check refuses a track through a label, the vow, a district or ano
     expect not is_legible(chart.with_track(at, at.moved(1, 0)))
   }
 }
+
+test "the last check refuses a missing track, a stray station or a box that's too small" {
+  set_time_limit(120s)
+  var rng = random.new(1)
+  chart = invent(edit rng)
+  expect is_faithful(chart)
+
+  var unlaid = copy chart
+  unlaid.layout.runs.retain(run => run.link != 3)
+  expect not is_faithful(unlaid)
+
+  var missed = copy chart
+  missed.layout.spots[2].at.x += 40
+  expect not is_faithful(missed)
+
+  var cramped = copy chart
+  cramped.layout.spots[2].label.y.high -= 1
+  expect not is_faithful(cramped)
+
+  // The thin line still ends at Bless You, but goes by way of another line's station.
+  (stray, end) = (chart.layout.spots[2].at, chart.layout.spots[1].at)
+  way = [origin, geometry.bend(origin, stray, true), stray, geometry.bend(stray, end, true), end]
+  var diverted = copy chart
+  diverted.layout.runs.retain(run => run.link != 0)
+  for i in 1..way.size {
+    diverted.layout.runs.push(Run {
+      from: way[i - 1],
+      to: way[i],
+      link: 0,
+      stations: (origin, end),
+    })
+  }
+
+  expect joins(diverted.layout.runs.filter(run => run.link == 0), origin, end)
+  expect not is_faithful(diverted)
+}

@@ -42,6 +42,20 @@ pub data Run { from: Point, to: Point, link: Size, stations: (Point, Point) }
 
 pub fn Run.shape(self) -> Shape { Shape.between(@from, @to) }
 
+// Whether these runs make one unbroken track, from the first station to the second.
+pub fn joins(track: [Run], from: Point, to: Point) -> Bool {
+  var at = from
+  for run in track {
+    if run.from != at or run.stations != (from, to) or not is_straight(run.from, run.to) {
+      return false
+    }
+
+    at = run.to
+  }
+
+  at == to and not track.is_empty()
+}
+
 spec fn Run.serves(self, point: Point) -> Bool { point == @stations.0 or point == @stations.1 }
 
 // Any point that's on both runs is a station of both.

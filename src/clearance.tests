@@ -25,3 +25,14 @@ test "tracks can share a station, but can't cross, overlap or touch anywhere els
   passing = Run { from: at(200, 0), to: at(300, 0), link: 1, stations: (at(100, 100), at(300, 0)) }
   expect not tracks_meet_only_at_stations([level, passing])
 }
+
+test "a track has to run unbroken from one of its stations to the other" {
+  (from, turn, to) = (at(0, 0), at(100, 0), at(200, 100))
+  first = Run { from, to: turn, link: 0, stations: (from, to) }
+  second = Run { ..first, from: turn, to }
+  expect joins([first, second], from, to)
+  expect not joins([first], from, to) and not joins([second], from, to)
+  expect not joins([second, first], from, to) and not joins([], from, from)
+  expect not joins([first, Run { ..second, stations: (turn, to) }], from, to)
+  expect not joins([Run { ..first, to }], from, to)
+}
