@@ -19,14 +19,32 @@ table Setting | is_numbered: Bool | size: Int | growth: Int | margin: Int | spre
   compact     | false             | 22        | 0           | 2           | 12
 }
 
+spec fn Zone.depth(self) -> Int { @outer - @inner }
+
+// The zones run outward from Ah with no gap or overlap, and each is deeper than its name is tall.
+// None is deeper than the one outside it, and the last is deeper than the first.
+pub spec fn tighten_toward_ah(zones: [Zone]) -> Bool {
+  zones.size > 0
+    and zones[0].inner == 0
+    and (every zone in zones { zone.name.height < zone.depth() })
+    and (every i in 1..zones.size {
+      zones[i].inner == zones[i - 1].outer and zones[i - 1].depth() <= zones[i].depth()
+    })
+    and (zones.size == 1 or zones[0].depth() < zones[zones.size - 1].depth())
+}
+
 // Returns the zones from Ah outward.
 pub fn plan(phrases: Phrases) -> List<Zone> {
+  claim result.size == phrases.size and tighten_toward_ah(result)
+
   roomy = plan_with(phrases, :roomy)
   is_too_deep = roomy[roomy.size - 1].outer > usual_depth * 5 / 4
   if is_too_deep { plan_with(phrases, :compact) } else { roomy }
 }
 
 fn plan_with(phrases: Phrases, setting: Setting) -> List<Zone> {
+  claim result.size == phrases.size and tighten_toward_ah(result)
+
   var names = List<Block>(), distance = 0
   for index, phrase in phrases.reversed() {
     var name = Block.new()
@@ -41,6 +59,13 @@ fn plan_with(phrases: Phrases, setting: Setting) -> List<Zone> {
   depths = tightening(names.map(name => name.height + 2 * setting.margin), setting.spread)
   var zones = List<Zone>(), inner = 0
   for index, name in names {
+    invariant zones.size == index and inner == if index == 0 { 0 } else { zones[index - 1].outer }
+    invariant every i in 0..index {
+      zones[i].name.height == names[i].height
+        and zones[i].depth() == depths[i]
+        and zones[i].inner == if i == 0 { 0 } else { zones[i - 1].outer }
+    }
+
     zones.push(Zone { name, inner, outer: inner + depths[index] })
     inner += depths[index]
   }
@@ -53,6 +78,7 @@ fn tightening(needs: [Int], least_spread: Size) -> List<Int> {
   claim result.size == needs.size
   claim every i in 0..needs.size { result[i] >= needs[i] }
   claim every i in 1..needs.size { result[i - 1] <= result[i] }
+  claim if needs.size > 1 and least_spread > 0 { result[0] < result[needs.size - 1] }
 
   slack = usual_depth - widening(needs, 0).sum()
   widening(needs, max(least_spread, (2 * (slack + needs.size)).ceil_div(needs.size + 1)))
@@ -64,9 +90,16 @@ fn widening(needs: [Int], spread: Size) -> List<Int> {
   claim result.size == needs.size
   claim every i in 0..needs.size { result[i] >= needs[i] }
   claim every i in 1..needs.size { result[i - 1] <= result[i] }
+  claim if needs.size > 1 and spread > 0 { result[0] < result[needs.size - 1] }
 
   var depths = List<Int>(), most = 0
   for index, need in needs {
+    invariant depths.size == index
+    invariant if index > 0 {
+      depths[0] <= most + spread / needs.size
+        and depths[index - 1] == most + spread * index / needs.size
+    }
+
     most = max(most, need)
     depths.push(most + spread * (index + 1) / needs.size)
   }
