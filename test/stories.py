@@ -166,6 +166,16 @@ def check_panels(root, story, seed):
     assert (town, number) == (story.town.upper(), f"Map No. {seed}")
 
 
+def check_river(root, stations):
+    """The ferry, the ford, the bridge and the boathouse are on its bank. Returns how many there are."""
+    river = walk(groups(root, "river")[0][0])
+    landings = [name for name in stations if re.search("Ferry|Ford|Watersplash|Bridge|Boathouse", name)]
+    for name in landings:
+        # The bank is 85 wide, and rounding a bend takes the river up to 12 further off.
+        assert min(math.dist(disc(stations[name])[0], point) for point in river) <= 85 + 12, name
+    return len(landings)
+
+
 def check_seed():
     """The number on a fresh map draws it again, and another vow changes only the zones."""
     fresh = run()
@@ -179,6 +189,7 @@ def check_seed():
 
 
 def main():
+    landings = 0
     for seed in range(*map(int, sys.argv[1:])) if sys.argv[1:] else range(8, 20):
         print("seed", seed, flush=True)
         root = draw("--seed", str(seed))
@@ -187,6 +198,8 @@ def main():
         stations = check_stations(root, story)
         check_tracks(root, story, stations)
         check_panels(root, story, seed)
+        landings += check_river(root, stations)
+    assert landings > 0, "none of these maps has a waterside station"
     check_seed()
 
 
