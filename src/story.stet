@@ -99,8 +99,8 @@ fn name_stations(edit rng: Rng, journeys: [Journey], wedding: Month) -> Map<Plac
   }
 
   last_visits = last_visits_of(all_stops(journeys))
-  places = shuffled(edit rng, last_visits.keys())
   var stations = Map<Place, Station>(), to_close = rng.between(3, 5)
+  places = shuffled(edit rng, last_visits.keys())
   for done, place in places {
     invariant every named in places[..done] { stations.has(named) }
     invariant every named, station in stations {
