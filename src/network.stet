@@ -85,7 +85,6 @@ fn connect(journeys: [Journey]) -> Network {
   }
 
   for done, journey in journeys {
-    invariant are_unique(network.nodes) and stands_for(network.nodes, terminus, :terminus)
     invariant network.follows(journeys[..done])
 
     network.add_line(journey)

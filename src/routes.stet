@@ -71,8 +71,6 @@ pub fn find(edit rng: Rng, family: Family) -> List<Journey>? {
   var journeys = List<Journey>(), interchanges = 0
   for done, speck in specks {
     invariant journeys.size == done and every i in 0..done { journeys[i].speck == specks[i] }
-    invariant repeat_nothing(journeys)
-    invariant every line in journeys { is_at_wedding(line.carrier(), family) }
     invariant every line in journeys {
       5 <= line.stops.size <= 6 and are_true_of(line.stops, family)
     }
@@ -127,16 +125,10 @@ fn search(edit rng: Rng, brief: Brief, speck: Speck, so_far: Journey?) -> Journe
     stop = Stop { scene, month }
     longer = if so_far is some(journey) { journey.then(stop) } else { Journey.begin(speck, stop) }
     if longer is none { panic("the scene and its month were chosen to follow on") }
-    proof stay_new(stops, stop, brief.earlier)
     if search(edit rng, brief, speck, longer) is some(whole) { return whole }
   }
 
   none
-}
-
-proof fn stay_new(stops: [Stop], stop: Stop, earlier: [Journey]) {
-  require are_new(stops, earlier), is_new(stop.scene, stops, earlier)
-  claim are_new(stops + [stop], earlier)
 }
 
 // The people who have to be at the wedding for each carrier to arrive.

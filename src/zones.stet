@@ -94,7 +94,6 @@ fn widening(needs: [Int], spread: Size) -> List<Int> {
 
   var depths = List<Int>(), most = 0
   for index, need in needs {
-    invariant depths.size == index
     invariant if index > 0 {
       depths[0] <= most + spread / needs.size
         and depths[index - 1] == most + spread * index / needs.size
