@@ -11,13 +11,14 @@
    stop is what brings it to the next, until it reaches Ah.
 2. The lives never contradict each other. Nobody turns up before they're born, after they've died or
    while they're at sea, nothing happens for the first time twice, and nobody visits a place that
-   has been demolished.
+   has been demolished. The memories agree with the dates in the family histories.
 3. Lines meet only at a place that both of their stories visit, and there they always do.
 4. Every name can be read: no track, station or other name touches it.
 5. The Pollen Line starts under the lime trees, at the first quarrel. The Dust Line starts in her
    late father's wardrobe, and leaves by the borrowed jacket. One thin line leaves Ah, for Bless You.
 6. The fare zones give the whole vow, in order, and tighten toward Ah.
-7. The same seed and vow always give the same map.
+7. The same seed and vow always give the same map, and `--text` tells that map's story.
+8. A station is marked closed if it has been demolished, and otherwise it isn't.
 
 ## Other rules
 - Each line has five or six stops before Ah. A map has three or four interchanges, and up to five
@@ -26,6 +27,7 @@
 - The vow doesn't change the town. A vow with no words is refused.
 - When a vow is split at its punctuation, a lone word between commas stays with the phrase before
   it, and a run of more than ten words is divided evenly.
+- A line break before or after the whole vow doesn't count, so it's still split at its punctuation.
 - A long vow is set smaller, without zone numbers. If it still doesn't fit, the whole sheet grows.
 - The town's language is English. A vow can be in any script, but the widths of letters other than
   Latin ones are estimated, so they may be drawn a little stretched.

@@ -25,30 +25,53 @@ The map is a poster, about 2,800 pixels wide, so open it in a browser and wander
 under a second to make. The exit code is 2 for a wrong option, and 1 if the map can't be saved.
 
 ## What's sure
+The proofs are about the story and the plan of its map. They stop before the words and the SVG.
 
-**Proved**
-- A journey starts at its speck's source, its memories are in date order, and what carries the speck
-  away from one stop is what brings it to the next.
-- Nobody counts as being about town before they're born, after they've died or while they're at sea,
-  and nobody counts as dead while they're alive.
-- Each fare zone is given at least the depth that's asked for its name, and none is deeper than the
-  one outside it.
+**Proved** of every map
+- There are five lines, each for its own speck, with five or six stops. A line starts at its speck's
+  source, its memories are in date order, and what carries the speck away from one stop is what
+  brings it to the next.
+- Pollen starts at the limes, in the month of the first quarrel. Dust starts in the wardrobe, after
+  her father has died, and leaves by the jacket.
+- The couple's milestones are in order. A memory of one has that milestone's date, and any other
+  falls in the part of their life that it's filed under, such as "engaged". That a memory's words
+  suit where it's filed is only tested.
+- Nobody is about town before they're born, after they've died or while they're at sea, and nobody
+  is mourned while they're alive. Each line's last carrier, and whoever brings it, can come to the
+  wedding. Finding who's in a memory from its tags is only tested.
+- No carrier is used twice, no milestone is told twice, and every memory comes before the wedding
+  and before its station was demolished.
+- A place is one station, however many lines visit it. The lines are linked from stop to stop and on
+  to Ah, and the only other link leads out to Bless You. So lines that share a place share its
+  station, and no line is linked to a place that its story doesn't visit.
+- There's one fare zone for each phrase, and each is deeper than its name is tall. None is deeper
+  than the one outside it, and the outermost is deeper than the innermost.
+
+The compiler also checks that a map is made from its seed and vow alone, with no clock, file or
+fresh random number.
 
 **Checked on every run,** which would stop before it drew a map that failed
-- Each memory agrees with the family's dates and comes before its station was demolished. No carrier
-  is used twice, no milestone is told twice, and each line's last carrier can come to the wedding.
+- Each link's track runs unbroken between its two stations, and keeps off all the others. Each
+  label's box is big enough for its rows.
 - No label, district name or river name touches a track, a station or another of them, and the strip
   that holds the vow is kept clear too. Tracks meet only at a station of both. It's proved that
   shapes which pass these two tests share no point that they shouldn't.
+- The story gets a second look too, which includes that each memory is in its season.
 
 **Only tested**
-- That the SVG shows what was checked. test/maps.py reads finished maps, and checks their names,
+- That Who's Who prints the family's dates, and that no memory's words contradict them.
+  src/histories.tests reads both, and knows a memory's subject by a list of phrases.
+- That the SVG shows what was planned. test/maps.py reads finished maps, and checks their names,
   crossings, dates and zones with geometry of its own, on vows of up to 6,500 phrases.
-- Where Pollen and Dust start, that a shared place is one station, the river's course, the legend,
-  the splitting of the vow, and that a seed repeats.
+- That the SVG tells the same story as `--text`, and crosses out just the demolished stations.
+  test/stories.py compares the labels, tracks, arrows, planner, histories and banner.
+- The number of interchanges and closed stations, the river's course, the splitting of the vow and
+  its order in the zones, that the vow doesn't change the town, and that a map's number draws it
+  again.
 - That a town is found at all. The search starts again until it has one.
 
-That the sentences make sense together rests on how they're written, as src/scenes.stet describes.
+That the sentences make sense together in other ways rests on how they're written, as
+src/scenes.stet describes. Text is measured by built-in widths, and not by the viewer's fonts.
 
 ## The code
 The story is in `family`, `scenes`, `journey`, `routes` and `story`. The map is planned by `network`,

@@ -10,6 +10,7 @@ expect split("He said “stay.” I stayed 1,000 days") == "He said “stay.”/
 expect split("Mr. Cole, my dear | I do\nI do\r\n") == "Mr. Cole, my dear/I do/I do"
 expect split("a b c d e f g h i j k l") == "a b c d e f/g h i j k l"
 expect split("病める時も、健やかなる時も") == "病める時も、/健やかなる時も"
+expect split("for better, for worse\n") == "for better,/for worse"
 expect split("Yes") == "Yes"
 expect phrases("") is none and phrases(" | \n\t") is none
 
