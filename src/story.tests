@@ -96,3 +96,9 @@ test "the check finds each kind of contradiction" {
   stranded.journeys = [Journey.begin(:dust, first_stop) else panic("Dust starts there")]
   expect not is_consistent(stranded)
 }
+
+test "a glove that she wore in April hasn't wintered in an umbrella by May" {
+  text = story_of(699).text()
+  expect text.contains("The Glaciarium, April 2000") and text.contains("Lost Property, May 2000")
+  expect not text.contains("wintered")
+}
