@@ -149,3 +149,41 @@ test "the text gives each memory its own date, and ends with the histories" (see
 
   for history in tale.family.histories() { expect text.contains("\n  {history.text}\n") }
 }
+
+// Words for how long a carrier stayed somewhere, and the whole months that this needs. A memory's
+// own month has room for a week or a fortnight.
+table Stretch | months: Int | words: Str {
+  one_month   | 1           | "a month|all month"
+  some_months | 2           | " months"
+  one_season  | 3           | "wintered|summered|all winter|all spring|all summer|all autumn"
+  one_year    | 12          | "a year|all year"
+  some_years  | 24          | " years"
+}
+
+fn Stretch.is_in(self, memory: Str) -> Bool {
+  @words.split('|').any(words => memory.contains(words))
+}
+
+fn months_spanned(memory: Str) -> Int {
+  Stretch.all.filter(stretch => stretch.is_in(memory)).map(stretch => stretch.months).max() else 0
+}
+
+fn can_follow_within(months: Int, earlier: Scene, later: Scene, family: Family) -> Bool {
+  any gap in 1..=months {
+    any month in family.met - 48..family.wedding {
+      earlier.fits(family, month) and later.fits(family, month + gap)
+    }
+  }
+}
+
+// The search may put a scene after any that brings its carrier, in any later month that it fits.
+test "no memory keeps a carrier for longer than there is between its stops" (seed: u32) {
+  family = family_of(seed)
+  spans = Scene.all.map(scene => months_spanned(scene.memory))
+  for earlier in Scene.all {
+    for later in Scene.all.filter(scene => scene.from == some(earlier.to)) {
+      needed = max(spans[Int(earlier)], spans[Int(later)])
+      expect not can_follow_within(needed, earlier, later, family)
+    }
+  }
+}

@@ -3,6 +3,7 @@
 // together:
 // - A scene has no carrier in it but its own two, and tags every person that it depends on.
 // - It makes sense whichever scene brought the first carrier, and whichever takes the second.
+// - The stops before and after it may be only a month away, so it keeps no carrier for that long.
 // - If its words tie it to a milestone, they have a Cue in histories.tests.
 import ./calendar { Month, Season }
 import ./carriers { Carrier }
