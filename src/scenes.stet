@@ -67,7 +67,7 @@ pub table Scene | place: Place | from: Carrier? | to: Carrier | occasion: Occasi
   polish         | :barber        | :hanky     | :cap       | :together   | :all_year | "[grandad] showed [groom] how to shine a bald head with a handkerchief, for later."
   wrong_woman    | :ferry         | :hanky     | :glove     | :homecoming | :all_year | "[groom] came home from sea waving his handkerchief at the wrong woman, until [bride] took it off him."
   ghost          | :museum        | :hanky     | :camera    | :together   | :all_year | "[groom] lent [sister] his handkerchief for her lens, and the ghost in all her pictures went away."
-  wintered       | :lost_property | :glove     | :umbrella  | :together   | :spring   | "[bride]'s left glove turned up inside [mother]'s umbrella, where it had wintered."
+  wintered       | :lost_property | :glove     | :umbrella  | :together   | :spring   | "[bride]'s left glove turned up inside [mother]'s umbrella, where it had nested."
   high_wind      | :bridge        | :glove     | :ring_box  | :proposal   | :all_year | "[groom] proposed into a high wind, and [bride] had her glove off before he could repeat it."
   potting        | :allotments    | :glove     | :geranium  | :together   | :all_year | "[bride] potted a geranium in her good gloves, while [groom] read out the instructions for leeks."
   shop_cake      | :bakery        | :glove     | :tin       | :together   | :all_year | "[bride] passed off a shop cake as her own, and [gran] found the receipt, and a glove, in the tin."
