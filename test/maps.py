@@ -118,6 +118,17 @@ def check_zones(root, phrases=None):
         assert y < 990 and x < 1320 and x + y < 1815, "a station is outside the zones"
 
 
+def directions(root):
+    """Returns the ways in which each zone's rows of the vow run."""
+    rows = [[row for row in zone if row.get("font-style") == "italic"] for zone in groups(root, "zone")]
+    return [{row.get("direction", "ltr") for row in name} for name in rows]
+
+
+def check_directions():
+    # Set from the left, this is read as "take you, Ada I".
+    assert directions(draw("--seed", "1", "--vow", "אני [bride] לוקחת אותך")) == [{"rtl"}]
+
+
 def main():
     seeds = range(*map(int, sys.argv[1:])) if sys.argv[1:] else [*range(8), 2**64 - 1]
     for seed in seeds:
@@ -138,6 +149,8 @@ def main():
         root = draw("--seed", "1", "--vow", "|".join(phrases) + "|")
         check_names(root)
         check_zones(root, phrases)
+
+    check_directions()
 
 
 main()
