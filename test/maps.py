@@ -8,6 +8,7 @@ import itertools
 import math
 import re
 import sys
+import unicodedata
 from datetime import datetime
 
 from sheet import SVG, disc, draw, groups, numbers, walk, words
@@ -19,6 +20,8 @@ def text_boxes(element, shift=0.0, scale=1.0):
         _, shift, scale = numbers(element.get("transform"))
     if element.tag == SVG + "text":
         x, y, width, size = (float(element.get(name)) for name in ("x", "y", "textLength", "font-size"))
+        if (element.get("direction") == "rtl") != (element.get("text-anchor") == "end"):
+            x -= width
         top, bottom = y - 0.8 * size, y + (0 if element.text == "Ah" else 0.22 * size)
         yield x * scale, top * scale + shift, (x + width) * scale, bottom * scale + shift, element.text
     for child in element:
@@ -127,6 +130,25 @@ def directions(root):
 def check_directions():
     # Set from the left, this is read as "take you, Ada I".
     assert directions(draw("--seed", "1", "--vow", "אני [bride] לוקחת אותך")) == [{"rtl"}]
+
+    # Each phrase runs the way that Unicode says its letters do. This tries a spread of all letters.
+    letters = [chr(code) for code in range(0x20000) if unicodedata.category(chr(code)) == "Lo"]
+    from_right = [letter for letter in letters if unicodedata.bidirectional(letter) in ("R", "AL")]
+    from_left = [letter for letter in letters if unicodedata.bidirectional(letter) == "L"]
+    phrases = [f"{letter}," for letter in from_right[::5] + from_left[::50]]
+    expected = [{"rtl"}] * len(from_right[::5]) + [{"ltr"}] * len(from_left[::50])
+    assert directions(draw("--seed", "1", "--vow", "|".join(phrases))) == expected
+
+    # A name in the other script doesn't turn it round, wherever it stands and however it's wrapped.
+    for word, name, way in [("אותך", "[groom]", "rtl"), ("أقبل", "Mary Ann", "rtl"), ("take", "יוסי", "ltr")]:
+        phrases = [
+            " ".join([word] * before + [name] + [word] * after) + ","
+            for before, after in itertools.product([0, 1, 12], repeat=2) if before + after > 0
+        ]
+        root = draw("--seed", "1", "--vow", "|".join(phrases))
+        assert directions(root) == [{way}] * len(phrases), word
+        check_names(root)
+        check_zones(root)
 
 
 def main():
