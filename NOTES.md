@@ -31,3 +31,5 @@
 - A long vow is set smaller, without zone numbers. If it still doesn't fit, the whole sheet grows.
 - The town's language is English. A vow can be in any script, but the widths of letters other than
   Latin ones are estimated, so they may be drawn a little stretched.
+- A phrase runs the way that its letters do, so Hebrew and Arabic are read from the right. One with
+  letters of both kinds, such as a name, runs the way that most of the vow's words do.

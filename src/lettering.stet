@@ -2,6 +2,7 @@
 // keeps to its place even in a viewer that has none of these fonts.
 import unicode
 import unicode/wrapping
+import ./direction { Direction }
 
 pub type Face = sans | bold | italic
 
@@ -56,7 +57,13 @@ fn look_alike(grapheme: Str) -> u8 {
 }
 
 // `tracking` is extra room after each letter, in thousandths of the size.
-pub data Style { face: Face, size: Int, colour: Text, tracking: Int = 0 }
+pub data Style {
+  face: Face,
+  size: Int,
+  colour: Text,
+  tracking: Int = 0,
+  direction: Direction = :from_left,
+}
 
 // In thousandths of a pixel.
 fn Style.exact_width(self, text: Str) -> Int {

@@ -41,7 +41,12 @@ fn text(row: Row, corner: Point, width: Int) -> Html {
 
   // Tracking is left to textLength, which then has to widen the gaps and not the letters.
   adjust = if style.tracking > 0 { "spacing" } else { "spacingAndGlyphs" }
-  "<text x='{corner.x}' y='{corner.y + style.ascent()}' textLength='{width}' lengthAdjust='{adjust}' font-family='{font_family(style.face)}' font-size='{style.size}' font-weight='{weight}' font-style='{slant}' fill='{style.colour}'>{row.text}</text>\n"
+
+  // A row that's read from the right ends at its left edge, which is where x is.
+  is_turned = style.direction == :from_right
+  direction: Str? = if is_turned { "rtl" } else { none }
+  anchor: Str? = if is_turned { "end" } else { none }
+  "<text x='{corner.x}' y='{corner.y + style.ascent()}' textLength='{width}' lengthAdjust='{adjust}' font-family='{font_family(style.face)}' font-size='{style.size}' font-weight='{weight}' font-style='{slant}' fill='{style.colour}' direction='{direction}' text-anchor='{anchor}'>{row.text}</text>\n"
 }
 
 pub fn rectangle(corner: Point, width: Int, height: Int, fill: Str) -> Html {

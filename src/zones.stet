@@ -1,4 +1,5 @@
 // The fare zones: one ring for each phrase of the vow, with the last phrase around Ah.
+import ./direction
 import ./ground
 import ./lettering { Block, Style }
 import ./vow { Phrases }
@@ -45,12 +46,19 @@ pub fn plan(phrases: Phrases) -> List<Zone> {
 fn plan_with(phrases: Phrases, setting: Setting) -> List<Zone> {
   claim result.size == phrases.size and tighten_toward_ah(result)
 
+  usual_direction = direction.of_most_words(phrases.join(" "))
   var names = List<Block>(), distance = 0
   for index, phrase in phrases.reversed() {
     var name = Block.new()
     if setting.is_numbered { name.add_row("ZONE {index + 1}", number_style) }
     size = setting.size + min(2 * index, setting.growth * index / phrases.size)
-    style = Style { face: :italic, size, colour: "#5b4a33" }
+    style = Style {
+      face: :italic,
+      size,
+      colour: "#5b4a33",
+      direction: direction.of_letters(phrase) else usual_direction,
+    }
+
     name.add_wrapped(phrase, style, ground.aisle_width(distance))
     distance += name.height
     names.push(name)
