@@ -36,3 +36,6 @@ test "a vow can name the couple" {
   expect spoken(["I, [bride],", "[sobs] take [groom]"], couple)
     == ["I, {couple.called(:bride)},", "[sobs] take {couple.called(:groom)}"]
 }
+
+expect split("I do . . . I think . . . yes") == "I do . . ./I think . . ./yes"
+expect phrases("...") is none and phrases("\u{200b}") is none
