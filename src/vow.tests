@@ -39,3 +39,40 @@ test "a vow can name the couple" {
 
 expect split("I do . . . I think . . . yes") == "I do . . ./I think . . ./yes"
 expect phrases("...") is none and phrases("\u{200b}") is none
+
+table Token  | spelling: Str | is_word: Bool = false | is_visible: Bool = true {
+  word       | "love"        | true
+  number     | "2"           | true
+  emoji      | "💍"          | true
+  kanji      | "誓"          | true
+  space      | " "           | false                 | false
+  zero_width | "\u{200b}"    | false                 | false
+  order_mark | "\u{feff}"    | false                 | false
+  selector   | "\u{fe0f}"    | false                 | false
+  spaced_dot | " . "
+  comma      | ", "
+  wide_stop  | "。"
+  dash       | " — "
+  bracket    | "("
+  guillemet  | " »"
+  rule       | " - - - - - - - - - - - "
+}
+
+fn spelled(tokens: [Token]) -> Text { tokens.map(token => token.spelling).join("") }
+
+test "a vow is refused just if it has no word, and each phrase has one" (tokens: List<Token>) {
+  found = phrases(spelled(tokens))
+  expect (found is not none) == tokens.any(token => token.is_word)
+  kept = found else return
+  for phrase in kept {
+    expect Token.all.any(token => token.is_word and phrase.contains(token.spelling))
+  }
+}
+
+test "a vow that's split by hand keeps just the parts that can be seen" (parts: List<List<Token>>) {
+  found = phrases(parts.map(part => spelled(part) + "|").join(""))
+  expect (found is not none) == parts.any(part => part.any(token => token.is_word))
+  if found is some(kept) {
+    expect kept.size == parts.count(part => part.any(token => token.is_visible))
+  }
+}
