@@ -24,9 +24,11 @@
 - Each line has five or six stops before Ah. A map has three or four interchanges, and up to five
   closed stations, which the specks still call at.
 - The ferry, the ford, the bridge and the boathouse are always beside the river.
-- The vow doesn't change the town. A vow with no words is refused.
+- The vow doesn't change the town. A vow with no words is refused. Numbers and symbols count as
+  words, and punctuation and invisible characters don't.
 - When a vow is split at its punctuation, a lone word between commas stays with the phrase before
-  it, and a run of more than ten words is divided evenly.
+  it, and a run of more than ten words is divided evenly. Loose punctuation, as in ". . .", gets a
+  zone to itself only if it's set apart by `|` or line breaks.
 - A line break before or after the whole vow doesn't count, so it's still split at its punctuation.
 - A long vow is set smaller, without zone numbers. If it still doesn't fit, the whole sheet grows.
 - The town's language is English. A vow can be in any script, but the widths of letters other than

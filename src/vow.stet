@@ -29,9 +29,37 @@ const words_in_a_breath = 10
 
 // Returns none if the vow has no words. A vow with a | or a line break is split only at those.
 pub fn phrases(vow: Str) -> Phrases? {
+  if not has_word(vow.replace("|", " ")) { return none }
   marked = vow.replace("\n", "|").split('|').map(part => unicode.words(part).join(" "))
-  parts = marked.filter(part => not part.is_empty())
-  Phrases.of(if parts.size == 1 and not vow.contains("|") { punctuated(parts[0]) } else { parts })
+  parts = marked.filter(part => part.chars.any(is_visible))
+  if parts.size == 1 and not vow.contains("|") { join_strays(punctuated(parts[0])) } else { parts }
+}
+
+fn is_visible(char: Char) -> Bool {
+  not char.is_space() and not unicode.is_default_ignorable(char)
+}
+
+// Numbers and symbols, such as a heart, count as words.
+fn has_word(text: Str) -> Bool {
+  text.chars.any(char => is_visible(char) and not is_punctuation(char))
+}
+
+fn is_punctuation(char: Char) -> Bool { unicode.category(char).label.starts_with("P") }
+
+// Joins each piece that has no word to the one before it, or at the start to the one after.
+fn join_strays(pieces: [Text]) -> List<Text> {
+  var found = List<Text>(), has_spoken = false
+  for piece in pieces {
+    if found.is_empty() or (has_spoken and has_word(piece)) {
+      found.push(piece)
+    } else {
+      found[found.size - 1].add(" {piece}")
+    }
+
+    has_spoken = has_spoken or has_word(piece)
+  }
+
+  found
 }
 
 fn punctuated(vow: Str) -> List<Text> {

@@ -21,12 +21,15 @@ test "every word is kept, in order, and no phrase is blank" (words: List<Text>, 
     vow.add(word + separators[if marks.get(i) is some(mark) { Int(mark) % 6 } else { 0 }])
   }
 
-  expected = unicode.words(vow.replace("|", " ")).join("")
+  parts = vow.split_in(ascii_set("|\n")).map(part => unicode.words(part).join(""))
+  expected = parts.filter(part => not part.chars.all(unicode.is_default_ignorable)).join("")
   if phrases(vow) is some(found) {
     expect found.join("").replace(" ", "") == expected
     expect found.all(phrase => not unicode.trim(phrase).is_empty())
   } else {
-    expect expected.is_empty()
+    expect expected.chars.all(char => {
+      unicode.is_default_ignorable(char) or unicode.category(char).name.ends_with("punctuation")
+    })
   }
 }
 
