@@ -79,3 +79,8 @@ test "a vow that's split by hand keeps just the parts that can be seen" (parts: 
     expect kept.size == parts.count(part => part.any(token => token.is_visible))
   }
 }
+
+expect split("सुख में। दुख में।") == "सुख में।/दुख में।"
+expect split("„Ja, ich will.“ Und du?") == "„Ja,/ich will.“/Und du?"
+expect split("« Je le veux. » Et toi ?") == "« Je le veux. »/Et toi ?"
+expect split("『誓います。』（はい。）") == "『誓います。』/（はい。）"
