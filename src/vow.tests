@@ -84,3 +84,28 @@ expect split("सुख में। दुख में।") == "सुख म�
 expect split("„Ja, ich will.“ Und du?") == "„Ja,/ich will.“/Und du?"
 expect split("« Je le veux. » Et toi ?") == "« Je le veux. »/Et toi ?"
 expect split("『誓います。』（はい。）") == "『誓います。』/（はい。）"
+
+// A word before a pause, with and without each kind of quote or bracket around the two.
+test "a phrase ends at any script's pause, and keeps what closes it" {
+  pause = each(";", "!", "…", "؟", "؛", "۔", "।", "॥", "։", "።", "។", "။", " ?", "\u{202f}!")
+  (open, close) = each(("", ""), ("[", "]"), ("„", "“"), ("‹", "›"), ("»", "«"), ("« ", " »"))
+  phrase = unicode.words("{open}yes{pause}{close}").join(" ")
+  expect split("{open}yes{pause}{close} {open}yes{pause}{close}") == "{phrase}/{phrase}"
+}
+
+test "a wide pause needs no space, and keeps what closes it but not what opens" {
+  pause = each("。", "、", "，", "．", "：", "；", "！", "？")
+  (open, close) = each(("", ""), ("「", "」"), ("『", "』"), ("（", "）"), ("《", "》"), ("“", "”"))
+  phrase = "{open}誓う{pause}{close}"
+  expect split(phrase + phrase) == "{phrase}/{phrase}"
+}
+
+test "a mark inside a number isn't a pause" {
+  number = each("1,000", "3:30", "2.5", "１，０００", "３：３０", "２．５")
+  expect split("at {number} sharp") == "at {number} sharp"
+}
+
+test "a name between commas stays with the phrase before it" {
+  comma = each(",", "،")
+  expect split("take you{comma} Tom{comma} for ever") == "take you{comma} Tom{comma}/for ever"
+}
