@@ -26,6 +26,8 @@
 - The ferry, the ford, the bridge and the boathouse are always beside the river.
 - The vow doesn't change the town. A vow with no words is refused. Numbers and symbols count as
   words, and punctuation and invisible characters don't.
+- A pause in the vow is any script's comma, colon, full stop or the like, or … or —. It needs a space
+  after it, except in Chinese and Japanese, and keeps its closing quotes and brackets.
 - When a vow is split at its punctuation, a lone word between commas stays with the phrase before
   it, and a run of more than ten words is divided evenly. Loose punctuation, as in ". . .", gets a
   zone to itself only if it's set apart by `|` or line breaks.

@@ -68,8 +68,8 @@ fn punctuated(vow: Str) -> List<Text> {
     words = unicode.words(clause)
 
     // A lone word after a comma is usually a name, as in "take you, Tom".
-    is_aside = words.size == 1 and clause.ends_with(",")
-    if is_aside and found.last() is some(before) and before.ends_with(",") {
+    is_aside = words.size == 1 and ends_in_comma(clause)
+    if is_aside and found.last() is some(before) and ends_in_comma(before) {
       found[found.size - 1].add(" {clause}")
       continue
     }
@@ -83,23 +83,57 @@ fn punctuated(vow: Str) -> List<Text> {
   found
 }
 
+fn ends_in_comma(text: Str) -> Bool { text.ends_with(",") or text.ends_with("،") }
+
 // Cuts after each pause, keeping any closing quotes or brackets with it.
 fn clauses(vow: Str) -> List<Text> {
-  var found = List<Text>(), clause = "", pause: Char? = none
-  for char in vow.chars {
-    is_pause = char is ',' | ';' | ':' | '.' | '!' | '?' | '…' | '—' | '،' or is_wide_pause(char)
-    is_closer = char is '"' | '\'' | ')' | '”' | '’' | '」'
-    if pause is some(mark) and not is_pause and not is_closer {
-      if char == ' ' or is_wide_pause(mark) { found.push(replace(edit clause, "")) }
+  var found = List<Text>(), clause = "", pause: Char? = none, is_after_digit = false
+  for word in vow.split(' ') {
+    // French puts a space before a closing quote.
+    if pause is not none and not word.chars.all(char => is_pause(char) or is_closer(char)) {
+      found.push(replace(edit clause, ""))
       pause = none
     }
 
-    if is_pause { pause = char }
-    if char != ' ' or not clause.is_empty() { clause.push_char(char) }
+    if not clause.is_empty() { clause.push(' ') }
+    for char in word.chars {
+      if is_pause(char) {
+        pause = char
+      } else {
+        if pause is some(mark) and not trails(char, mark) {
+          is_in_number = is_after_digit and unicode.is_digit(char)
+          if is_wide(mark) and not is_in_number { found.push(replace(edit clause, "")) }
+          pause = none
+        }
+
+        is_after_digit = unicode.is_digit(char)
+      }
+
+      clause.push_char(char)
+    }
   }
 
   found + [clause]
 }
 
-// Chinese and Japanese put no space after these.
-fn is_wide_pause(char: Char) -> Bool { char is '，' | '、' | '。' | '；' | '！' | '？' }
+// The first and last code points of each range of them, in order.
+const terminal_marks: List<Int> =
+  unicode.property_ranges("Terminal_Punctuation") else panic("Unicode has this property")
+
+fn is_pause(char: Char) -> Bool {
+  char is '…' | '—' or terminal_marks.chunks(2).any(range => range[0] <= Int(char) <= range[1])
+}
+
+// Chinese and Japanese put no space after their pauses.
+fn is_wide(pause: Char) -> Bool { unicode.char_width(pause) == 2 }
+
+fn is_closer(char: Char) -> Bool {
+  unicode.category(char) is :close_punctuation | :final_punctuation
+}
+
+// Whether this belongs with the pause that it's straight after. A quote that opens in Chinese
+// closes in German.
+fn trails(char: Char, pause: Char) -> Bool {
+  if not is_visible(char) { return true }
+  if is_wide(pause) { is_closer(char) or char is '"' | '\'' } else { is_punctuation(char) }
+}

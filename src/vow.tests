@@ -84,6 +84,7 @@ expect split("सुख में। दुख में।") == "सुख म�
 expect split("„Ja, ich will.“ Und du?") == "„Ja,/ich will.“/Und du?"
 expect split("« Je le veux. » Et toi ?") == "« Je le veux. »/Et toi ?"
 expect split("『誓います。』（はい。）") == "『誓います。』/（はい。）"
+expect split("כן.\u{200f} לנצח") == "כן.\u{200f}/לנצח"
 
 // A word before a pause, with and without each kind of quote or bracket around the two.
 test "a phrase ends at any script's pause, and keeps what closes it" {
