@@ -1,4 +1,5 @@
 // These tests run the real main on a simulated machine.
+import system
 import server/scenarios { CommandResult, read_file, run_command }
 
 fn with_tool(scene: fn()) { scenarios.run(main, autostart: false, scene) }
@@ -37,5 +38,14 @@ test "the story can be told as text" with scenarios {
   with_tool(() => {
     text = run_command("--seed 7 --text").stdout
     expect text.contains("Dust Line\n  Father’s Wardrobe") and text.contains("Bless You")
+  })
+}
+
+test "a vow that isn't UTF-8 is refused" with scenarios {
+  set_time_limit(120s)
+  with_tool(() => {
+    // This is how Windows-1252 spells "I’ll".
+    vow = system.decode_file_name([0x49, 0x92, 0x6c, 0x6c])
+    expect run_command("--seed 7 --vow {vow}").exit_code == 2
   })
 }
