@@ -24,8 +24,8 @@
 - Each line has five or six stops before Ah. A map has three or four interchanges, and up to five
   closed stations, which the specks still call at.
 - The ferry, the ford, the bridge and the boathouse are always beside the river.
-- The vow doesn't change the town. A vow with no words is refused. Numbers and symbols count as
-  words, and punctuation and invisible characters don't.
+- The vow doesn't change the town. A vow with no words is refused, and so is one that isn't UTF-8.
+  Numbers and symbols count as words, and punctuation and invisible characters don't.
 - A pause in the vow is any script's comma, colon, full stop or the like, or … or —. It needs a space
   after it, except in Chinese and Japanese, and keeps its closing quotes and brackets.
 - When a vow is split at its punctuation, a lone word between commas stays with the phrase before

@@ -1,6 +1,7 @@
 import cli
 import io
 import random
+import system
 import ./chart
 import ./poster
 import ./vow
@@ -25,6 +26,10 @@ fn main() -> u8 {
   options = cli.read<Options>("sneeze") catch e { return cli.report(e) }
   var supplied: vow.Phrases? = none
   if options.vow is some(words) {
+    if system.raw_name_bytes(words).utf8() is none {
+      return cli.report(cli.invalid("sneeze", "--vow isn't UTF-8"))
+    }
+
     supplied = vow.phrases(words)
     if supplied is none {
       return cli.report(cli.invalid("sneeze", "--vow has no words"))
