@@ -5,6 +5,13 @@
   it as the part that she gets through. The built-in vows break off by themselves.
 - A station has "a one-sentence memory", but lines that share a place pass it at different times. We
   give an interchange one sentence for each of its lines.
+- Should `--text` give its seed? It doesn't, so a story that was told without `--seed` can't be
+  drawn afterward. The other way is to end its first line with "Map No."
+- Should a full stop after a title or an initial end a phrase? It does, so "Dr. J. Cole" takes three
+  zones unless the vow is split with `|`. The other way is a list of English abbreviations.
+- How closely must one thing's memories agree? A carrier's owner can drift: the brown suitcase may
+  come from Lost Property and later hold Mother's veil (map 12). We allow whatever a reader can
+  explain. The other way is to give such things one owner, and so fewer routes.
 
 ## Rules that must always hold
 1. Every line is a journey: its memories are in order, and whatever carries the speck away from one
@@ -26,8 +33,8 @@
 - The ferry, the ford, the bridge and the boathouse are always beside the river.
 - The vow doesn't change the town. A vow with no words is refused, and so is one that isn't UTF-8.
   Numbers and symbols count as words, and punctuation and invisible characters don't.
-- A pause in the vow is any script's comma, colon, full stop or the like, or … or —. It needs a space
-  after it, except in Chinese and Japanese, and keeps its closing quotes and brackets.
+- A pause in the vow is any script's comma, colon, full stop or the like, or … or —. It needs a
+  space after it, except in Chinese and Japanese, and keeps its closing quotes and brackets.
 - When a vow is split at its punctuation, a lone word between commas stays with the phrase before
   it, and a run of more than ten words is divided evenly. Loose punctuation, as in ". . .", gets a
   zone to itself only if it's set apart by `|` or line breaks.

@@ -55,19 +55,22 @@ fresh random number.
   label's box is big enough for its rows.
 - No label, district name or river name touches a track, a station or another of them, and the strip
   that holds the vow is kept clear too. Tracks meet only at a station of both. It's proved that
-  shapes which pass these two tests share no point that they shouldn't.
+  the boxes and the tracks' middle lines which pass share no whole-pixel point that they shouldn't.
+  That the checks leave room for a track's width is only tested.
 - The story gets a second look too, which includes that each memory is in its season.
 
 **Only tested**
 - That Who's Who prints the family's dates, and that no memory's words contradict them.
   src/histories.tests reads both, and knows a memory's subject by a list of phrases.
+- That no memory keeps a carrier for longer than there is between its stops. That too is known by a
+  list of phrases.
 - That the SVG shows what was planned. test/maps.py reads finished maps, and checks their names,
   crossings, dates and zones with geometry of its own, on vows of up to 6,500 phrases.
 - That the SVG tells the same story as `--text`, and crosses out just the demolished stations.
   test/stories.py compares the labels, tracks, arrows, planner, histories and banner.
-- The number of interchanges and closed stations, the river's course, the splitting of the vow and
-  its order in the zones, that the vow doesn't change the town, and that a map's number draws it
-  again.
+- The number of interchanges and closed stations, the river's course, the splitting of the vow, its
+  order in the zones and which way it runs, that the vow doesn't change the town, and that a map's
+  number draws it again.
 - That a town is found at all. The search starts again until it has one.
 
 That the sentences make sense together in other ways rests on how they're written, as
