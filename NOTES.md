@@ -1,17 +1,8 @@
 # Notes
 
 ## Open questions about the spec
-- "Halfway through the vow": is a supplied vow to be cut in half? We keep every word of it, and take
-  it as the part that she gets through. The built-in vows break off by themselves.
-- A station has "a one-sentence memory", but lines that share a place pass it at different times. We
-  give an interchange one sentence for each of its lines.
-- Should `--text` give its seed? It doesn't, so a story that was told without `--seed` can't be
-  drawn afterward. The other way is to end its first line with "Map No."
 - Should a full stop after a title or an initial end a phrase? It does, so "Dr. J. Cole" takes three
   zones unless the vow is split with `|`. The other way is a list of English abbreviations.
-- How closely must one thing's memories agree? A carrier's owner can drift: the brown suitcase may
-  come from Lost Property and later hold Mother's veil (map 12). We allow whatever a reader can
-  explain. The other way is to give such things one owner, and so fewer routes.
 
 ## Rules that must always hold
 1. Every line is a journey: its memories are in order, and whatever carries the speck away from one
@@ -24,13 +15,19 @@
 5. The Pollen Line starts under the lime trees, at the first quarrel. The Dust Line starts in her
    late father's wardrobe, and leaves by the borrowed jacket. One thin line leaves Ah, for Bless You.
 6. The fare zones give the whole vow, in order, and tighten toward Ah.
-7. The same seed and vow always give the same map, and `--text` tells that map's story.
+7. The same seed and vow always give the same map, and `--text` tells that map's story. The number
+   that it prints draws that story, and the phrases that it lists are that map's zones, in order.
 8. A station is marked closed if it has been demolished, and otherwise it isn't.
 
 ## Other rules
 - Each line has five or six stops before Ah. A map has three or four interchanges, and up to five
   closed stations, which the specks still call at.
+- An interchange has one sentence for each of its lines, since they pass it at different times.
+- A thing may change hands between stops: the brown suitcase may come from Lost Property and later
+  hold Mother's veil.
 - The ferry, the ford, the bridge and the boathouse are always beside the river.
+- A supplied vow is kept whole, as the part that she gets through. The built-in vows break off by
+  themselves.
 - The vow doesn't change the town. A vow with no words is refused, and so is one that isn't UTF-8.
   Numbers and symbols count as words, and punctuation and invisible characters don't.
 - A pause in the vow is any script's comma, colon, full stop or the like, or … or —. It needs a
