@@ -61,6 +61,18 @@ def check_names(root):
             assert is_afloat or distance(box, point) > room + 2, f"{box} touches {point}"
 
 
+def check_own_rings(root):
+    """Each name is nearer to its own ring than to any other."""
+    stations = groups(root, "station") + groups(root, "terminus")
+    rings = [disc(station) for station in stations]
+    for station, ours in zip(stations, rings):
+        rows = [row for row in station.iter(SVG + "text") if row.get("font-size") in ("22", "84")]
+        name = [box for row in rows for box in text_boxes(row)]
+        gaps = {ring: abs(min(distance(box, ring[0]) for box in name) - ring[1]) for ring in rings}
+        own = gaps.pop(ours)
+        assert own < min(gaps.values()), f"{name[0][4]} is {own:.0f} from its ring, {min(gaps.values()):.0f} from another"
+
+
 def check_lines(root):
     stations = {disc(group)[0]: group for group in groups(root, "station")}
     rings = dict(disc(group) for group in groups(root, "station") + groups(root, "terminus"))
@@ -159,6 +171,10 @@ def main():
         check_names(root)
         check_lines(root)
         check_zones(root)
+
+    # Father's Wardrobe on the first, and The Institute on the second, are hemmed in by other stations.
+    for seed in ("21", "210"):
+        check_own_rings(draw("--seed", seed))
 
     # The last of these is nearly the longest argument that Linux will pass.
     for phrases in [
