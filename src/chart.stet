@@ -1,6 +1,8 @@
 // A story with everything in its place, checked and ready to draw.
 import random { Rng }
-import ./clearance { is_clear, joins, names_are_clear, tracks_meet_only_at_stations }
+import ./clearance {
+  Ring, is_beside, is_clear, is_nearest_to, joins, names_are_clear, tracks_meet_only_at_stations,
+}
 import ./geometry { Point, Shape }
 import ./ground
 import ./labels { Label, label }
@@ -28,6 +30,7 @@ const tries_per_story = 3
 
 pub fn invent(edit rng: Rng) -> Chart {
   claim is_legible(result) and is_faithful(result)
+  claim has_no_stray_name(result)
 
   loop {
     tale = story.invent(edit rng)
@@ -83,11 +86,11 @@ pub fn is_legible(chart: Chart) -> Bool {
 // network's links and the stations' labels.
 pub fn is_faithful(chart: Chart) -> Bool {
   Layout { spots, runs } = chart.layout
-  rings = markers(chart.network, chart.layout)
+  discs = markers(chart.network, chart.layout)
   for index, link in chart.network.links {
     track = runs.filter(run => run.link == index)
     if not joins(track, spots[link.from].at, spots[link.to].at) { return false }
-    for node, ring in rings {
+    for node, ring in discs {
       if node == link.from or node == link.to { continue }
       if not is_clear(ring, track.map(run => run.shape())) { return false }
     }
@@ -100,16 +103,40 @@ pub fn is_faithful(chart: Chart) -> Bool {
     }
   }
 
-  names_are_clear(rings, [])
+  names_are_clear(discs, [])
+}
+
+// Every name is nearer to its own ring than to any other. Ah's is left out, as it's inside its
+// ring.
+spec fn has_no_stray_name(chart: Chart) -> Bool {
+  every node in 1..chart.network.nodes.size {
+    is_nearest_to(name_box(chart, node), node, rings(chart.network, chart.layout))
+  }
+}
+
+pub fn names_are_beside_rings(chart: Chart) -> Bool {
+  claim if result { has_no_stray_name(chart) }
+
+  all_rings = rings(chart.network, chart.layout)
+  every node in 1..all_rings.size { is_beside(name_box(chart, node), node, all_rings) }
+}
+
+fn name_box(chart: Chart, node: Int) -> Shape {
+  spot = chart.layout.spots[node]
+  chart.labels[node].name_box(spot.label, spot.is_east)
+}
+
+fn rings(network: Network, layout: Layout) -> List<Ring> {
+  List.filled_by(network.nodes.size, node => {
+    Ring { centre: layout.spots[node].at, radius: network.nodes[node].radius() }
+  })
 }
 
 // This leaves out Ah, whose name is inside its ring.
 fn station_names(layout: Layout) -> List<Shape> { layout.spots[1..].map(spot => spot.label) }
 
 fn markers(network: Network, layout: Layout) -> List<Shape> {
-  List.filled_by(network.nodes.size, node => {
-    Shape.disc(layout.spots[node].at, network.nodes[node].radius())
-  })
+  rings(network, layout).map(ring => Shape.disc(ring.centre, ring.radius))
 }
 
 // All that a name has to keep off, apart from other names.

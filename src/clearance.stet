@@ -1,6 +1,6 @@
-// The two rules of the drawing, as checks on bare shapes. The layout can be as clever as it likes,
+// The rules of the drawing, as checks on bare shapes. The layout can be as clever as it likes,
 // since nothing is drawn until these have passed it.
-import ./geometry { Point, Shape, are_apart, is_straight }
+import ./geometry { Point, Shape, are_apart, are_within, is_straight }
 
 // The least room between a name and anything else. A track's shape is its middle line, so this has
 // to be more than half of a track's width.
@@ -35,6 +35,38 @@ pub fn is_clear(name: Shape, obstacles: [Shape]) -> Bool {
   }
 
   obstacles.all(obstacle => name.gap(obstacle) >= name_room)
+}
+
+// A name is nearer to its own ring than to any other by at least this much. It has to be more than
+// the blank between a row's letters and the edge of its box.
+pub const name_lead = 16
+
+pub data Ring { centre: Point, radius: Int }
+
+// From the nearest part of a box to the ring's edge.
+pub fn Ring.gap(self, box: Shape) -> Int { box.distance_to(@centre) - @radius }
+
+// Some part of the name is less than this far outside the ring.
+spec fn Ring.reaches(self, name: Shape, reach: Int) -> Bool {
+  any point: Point {
+    name.spans(point) and are_within(point, @centre, @radius + reach)
+  }
+}
+
+// At some distance, the edge of `rings[own]` has reached the name, and no other ring's has.
+pub spec fn is_nearest_to(name: Shape, own: Int, rings: [Ring]) -> Bool {
+  0 <= own < rings.size and any reach: Int {
+    rings[own].reaches(name, reach)
+      and every other in 0..rings.size { other == own or not rings[other].reaches(name, reach) }
+  }
+}
+
+// Whether the name is plainly that of `rings[own]`.
+pub fn is_beside(name: Shape, own: Size, rings: [Ring]) -> Bool {
+  claim if result { is_nearest_to(name, own, rings) }
+
+  least = rings[own].gap(name) + name_lead
+  every other in 0..rings.size { other == own or rings[other].gap(name) >= least }
 }
 
 // A straight piece of the track between two stations. `link` says which track.

@@ -36,3 +36,15 @@ test "a track has to run unbroken from one of its stations to the other" {
   expect not joins([first, Run { ..second, stations: (turn, to) }], from, to)
   expect not joins([Run { ..first, to }], from, to)
 }
+
+test "a name has to be nearer to its own ring's edge than to any other's" {
+  name = Shape.box(at(0, 0), 100, 20)
+  own = Ring { centre: at(-30, 60), radius: 13 }
+  expect own.gap(name) == 50 - 13
+  expect is_beside(name, 0, [own, Ring { centre: at(50, -66), radius: 13 }])
+  expect not is_beside(name, 0, [own, Ring { centre: at(50, -65), radius: 13 }])
+  expect not is_beside(name, 1, [Ring { centre: at(140, 10), radius: 13 }, own])
+
+  // This one's middle is far off, but it's as large as Ah.
+  expect not is_beside(name, 0, [own, Ring { centre: at(250, 10), radius: 124 }])
+}

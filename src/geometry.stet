@@ -123,6 +123,28 @@ pub fn Shape.is_far_from(self, other: Shape, distance: Int) -> Bool {
   @x.gap(other.x) >= distance or @y.gap(other.y) >= distance
 }
 
+// The point is in the upright box around the shape.
+pub spec fn Shape.spans(self, point: Point) -> Bool {
+  @x.low <= point.x <= @x.high and @y.low <= point.y <= @y.high
+}
+
+// The two are less than this far apart, exactly.
+pub spec fn are_within(a: Point, b: Point, reach: Int) -> Bool {
+  reach > 0 and (b.x - a.x) * (b.x - a.x) + (b.y - a.y) * (b.y - a.y) < reach * reach
+}
+
+// From the nearest part of a box, rounded down.
+pub fn Shape.distance_to(self, to: Point) -> Int {
+  claim any point: Point { @spans(point) and are_within(point, to, result + 1) }
+  claim every point: Point {
+    every reach: Int {
+      if @spans(point) and are_within(point, to, reach) { result < reach }
+    }
+  }
+
+  Point { x: to.x.clamp(@x.low, @x.high), y: to.y.clamp(@y.low, @y.high) }.distance(to)
+}
+
 pub fn Shape.centre(self) -> Point {
   Point { x: (@x.low + @x.high) / 2, y: (@y.low + @y.high) / 2 }
 }

@@ -1,6 +1,7 @@
 // What's written beside each station.
 import unicode
 import ./calendar { date }
+import ./geometry { Point, Shape }
 import ./lettering { Block, Style }
 import ./network { Site }
 import ./places { Place }
@@ -14,17 +15,27 @@ pub const plate_style = Style { face: :bold, size: 13, colour: "#ffffff", tracki
 
 const label_width = 280
 
-// `name_top` is how far down the block the station's name is.
-pub data Label { block: Block, name_top: Int = 0 }
+// How far down its block a station's name is, and how much room it takes.
+pub data Name { top: Int = 0, width: Size = 0, height: Size = 0 }
+
+pub data Label { block: Block, name: Name = Name {} }
+
+// Where the name itself is, if the label fills this box. Its rows are set against the station's
+// side.
+pub fn Label.name_box(self, box: Shape, is_east: Bool) -> Shape {
+  left = if is_east { box.x.low } else { box.x.high - @name.width }
+  Shape.box(Point { x: left, y: box.y.low + @name.top }, @name.width, @name.height)
+}
 
 pub fn label(story: Story, site: Site) -> Label {
   match site {
     :stop(place) => stop_label(story, place)
     :terminus => Label { block: Block.new() }  // Its name is written inside it.
     :bless_you => {
-      var block = Block.of("Bless You", name_style)
+      var block = Block.new()
+      name = add_name(edit block, "Bless You", name_style)
       block.add_wrapped(story.blessing, memory_style, label_width)
-      Label { block }
+      Label { block, name }
     }
   }
 }
@@ -37,14 +48,12 @@ fn stop_label(story: Story, place: Place) -> Label {
     block.add_space(4)
   }
 
-  name_top = block.height
   station = story.stations[place]
+  colour = if station.closure is none { ink } else { faded }
+  name = add_name(edit block, station.name, Style { ..name_style, colour })
   if station.closure is some(closure) {
-    block.add_wrapped(station.name, Style { ..name_style, colour: faded }, label_width)
     closed = Style { face: :sans, size: 13, colour: "#a3231c" }
     block.add_wrapped("CLOSED · {closure.notice()}", closed, label_width)
-  } else {
-    block.add_wrapped(station.name, name_style, label_width)
   }
 
   calls = story.journeys.filter_map(journey => {
@@ -62,5 +71,12 @@ fn stop_label(story: Story, place: Place) -> Label {
     block.add_wrapped("Onward {story.tell(stop.scene.to.ride)}", onward, label_width)
   }
 
-  Label { block, name_top }
+  Label { block, name }
+}
+
+fn add_name(edit block: Block, name: Str, style: Style) -> Name {
+  (first, top) = (block.rows.size, block.height)
+  block.add_wrapped(name, style, label_width)
+  width = block.rows[first..].map(row => row.width).max() else panic("a name has a row")
+  Name { top, width, height: block.height - top }
 }

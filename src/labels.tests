@@ -12,7 +12,7 @@ fn check_labels(seed: u32) {
   tale = story.invent(edit rng)
   for journey in tale.journeys {
     for index, stop in journey.stops {
-      block = label(tale, :stop(stop.scene.place)).block
+      Label { block, name } = label(tale, :stop(stop.scene.place))
       words = block.rows.map(row => row.text).join(" ")
       station = tale.stations[stop.scene.place]
       expect words.contains(station.name) and words.contains(tale.tell(stop.scene.memory))
@@ -21,6 +21,17 @@ fn check_labels(seed: u32) {
       plate = "{unicode.upper(journey.speck.title)} LINE"
       expect block.rows.any(row => row.text == plate) == (index == 0)
       expect block.width <= label_width
+
+      name_rows = block.rows.filter(row => name.top <= row.top < name.top + name.height)
+      expect name_rows.map(row => row.text).join(" ") == station.name
+      expect name_rows.map(row => row.width).max() == name.width
     }
   }
+}
+
+test "a name is set against its station's side of the label" {
+  short = Label { block: Block.new(), name: Name { top: 25, width: 80, height: 26 } }
+  box = Shape.box(Point { x: 100, y: 500 }, 200, 150)
+  expect short.name_box(box, true) == Shape.box(Point { x: 100, y: 525 }, 80, 26)
+  expect short.name_box(box, false) == Shape.box(Point { x: 220, y: 525 }, 80, 26)
 }

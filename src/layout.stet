@@ -140,7 +140,7 @@ fn Draft.label_box(self, node: Int) -> Shape {
   side = @sides[node]
   radius = @network.nodes[node].radius()
   (across, down) = match side {
-    :east | :west => (radius + 14, -label.name_top - name_style.height() / 2)
+    :east | :west => (radius + 14, -label.name.top - name_style.height() / 2)
     :south_east | :south_west => (radius + 4, radius + 4)
     :north_east | :north_west => (radius + 4, -radius - 4 - label.block.height)
   }

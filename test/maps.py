@@ -169,6 +169,7 @@ def main():
         print("seed", seed, flush=True)
         root = draw("--seed", str(seed))
         check_names(root)
+        check_own_rings(root)
         check_lines(root)
         check_zones(root)
 
