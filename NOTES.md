@@ -11,7 +11,8 @@
    while they're at sea, nothing happens for the first time twice, and nobody visits a place that
    has been demolished. The memories agree with the dates in the family histories.
 3. Lines meet only at a place that both of their stories visit, and there they always do.
-4. Every name can be read: no track, station or other name touches it.
+4. Every name can be read: no track, station or other name touches it. A station's name is nearer
+   to its own ring than to any other, Ah's included, from the name itself to the ring's edge.
 5. The Pollen Line starts under the lime trees, at the first quarrel. The Dust Line starts in her
    late father's wardrobe, and leaves by the borrowed jacket. One thin line leaves Ah, for Bless You.
 6. The fare zones give the whole vow, in order, and tighten toward Ah.
@@ -22,6 +23,7 @@
 ## Other rules
 - Each line has five or six stops before Ah. A map has three or four interchanges, and up to five
   closed stations, which the specks still call at.
+- A station's name is always at the head of its label, above its dates and memories.
 - An interchange has one sentence for each of its lines, since they pass it at different times.
 - A thing may change hands between stops: the brown suitcase may come from Lost Property and later
   hold Mother's veil.

@@ -28,6 +28,9 @@ pub type Chart {
 // About half of all tries work out. A story that fails this often is given up for another.
 const tries_per_story = 3
 
+// Most stray names are mended in the first round or two.
+const mending_rounds = 40
+
 pub fn invent(edit rng: Rng) -> Chart {
   claim is_legible(result) and is_faithful(result)
   claim has_no_stray_name(result)
@@ -38,6 +41,7 @@ pub fn invent(edit rng: Rng) -> Chart {
       chart = attempt(edit rng, tale) else continue
       if not is_legible(chart) { panic("the layout broke a rule of the drawing") }
       if not is_faithful(chart) { panic("the layout isn't of this network") }
+      if not names_are_beside_rings(chart) { panic("a name is beside the wrong station") }
       return chart
     }
   }
@@ -50,7 +54,36 @@ fn attempt(edit rng: Rng, story: Story) -> Chart? {
 
   network = sketch(edit rng, story.journeys)
   labels = network.nodes.map(node => label(story, node.site))
-  layout = try arrange(edit rng, network, labels)
+  draft = try arrange(edit rng, network, labels)
+  before_river = copy rng
+  chart = try furnish(edit rng, story, network, labels, draft.finish())
+  if names_are_beside_rings(chart) { return chart }
+
+  // Which try works out, and where it leaves `rng`, decide a seed's story and its built-in vow. So
+  // mending comes after both, and draws from copies. The river and districts keep their names.
+  var spare = copy rng
+  for round in 0..mending_rounds {
+    mended = draft.mended(edit spare, round) else continue
+    var again = copy before_river
+    if furnish(edit again, story, network, labels, mended.finish()) is some(found) { return found }
+  }
+
+  none
+}
+
+// Adds the river and the scenery, or returns none if there's no room for them.
+fn furnish(
+  edit rng: Rng,
+  story: Story,
+  network: Network,
+  labels: [Label],
+  layout: Layout,
+) -> Chart? {
+  proved require story.holds_together()
+    and story.has_pollen_and_dust()
+    and are_five_lines(story.journeys)
+  proved require are_unique(network.nodes) and network.follows(story.journeys)
+
   terrain = Terrain {
     dry: station_names(layout) + markers(network, layout) + [ground.aisle],
     runs: layout.runs,
@@ -114,7 +147,7 @@ spec fn has_no_stray_name(chart: Chart) -> Bool {
   }
 }
 
-pub fn names_are_beside_rings(chart: Chart) -> Bool {
+fn names_are_beside_rings(chart: Chart) -> Bool {
   claim if result { has_no_stray_name(chart) }
 
   all_rings = rings(chart.network, chart.layout)

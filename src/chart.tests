@@ -57,3 +57,20 @@ test "the last check refuses a missing track, a stray station or a box that's to
   expect joins(diverted.layout.runs.filter(run => run.link == 0), origin, end)
   expect not is_faithful(diverted)
 }
+
+test "the last check refuses a name that's nearer to another ring, or to Ah's" {
+  set_time_limit(120s)
+  var rng = random.new(1)
+  chart = invent(edit rng)
+  expect names_are_beside_rings(chart)
+
+  for other in [0, 1, 3] {
+    var stray = copy chart
+    ring = rings(chart.network, chart.layout)[other]
+    block = chart.labels[2].block
+    corner = ring.centre.moved(ring.radius + 14, -13)
+    stray.layout.spots[2].label = Shape.box(corner, block.width, block.height)
+    stray.layout.spots[2].is_east = true
+    expect is_faithful(stray) and not names_are_beside_rings(stray)
+  }
+}

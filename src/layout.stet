@@ -1,7 +1,7 @@
 // Turns the sketch into a transit map by simulated annealing. It keeps nudging a station, moving a
 // label or flipping a bend, and takes any change for the better and fewer and fewer for the worse.
 import random { Rng }
-import ./clearance { Run }
+import ./clearance { Ring, Run, name_lead }
 import ./geometry { Point, Shape, bend, origin }
 import ./ground
 import ./labels { Label, name_style }
@@ -43,17 +43,42 @@ const last_temperature = 8.0
 const breach_cost = 1200
 const breach_cost_per_pixel = 20
 
-// Returns none if it couldn't find room for everything. Another try often will.
-pub fn arrange(edit rng: Rng, network: Network, labels: [Label]) -> Layout? {
+// Returns none if it couldn't find room for everything. Another try often will. A name may still be
+// too near to another station's ring, which is for `mended` to put right.
+pub fn arrange(edit rng: Rng, network: Network, labels: [Label]) -> Draft? {
   var draft = Draft.new(network, labels)
-  for move in 0..moves {
-    cooled = (last_temperature / first_temperature).pow(F64(move) / F64(moves))
-    tolerance = -first_temperature * cooled * (1.0 - rng.float()).ln()
-    draft.try_move(edit rng, tolerance.to_int() else panic("a tolerance is a small number"))
-  }
+  draft.anneal(edit rng, draft.movable(), moves)
+  if draft.has_fault() { none } else { draft }
+}
 
-  if any node in 1..network.nodes.size { draft.breaches(draft.slots[node]) > 0 } { return none }
-  draft.finish()
+// Mending loosens the stations this near to a stray name's, and gives each this many moves.
+const mending_reach = 300
+const mending_moves = 300
+
+// Each round of it reaches this much further than the last, and may leave the map this much uglier.
+const reach_per_round = 40
+const ugliness_per_round = 200
+
+// Arranges the town again around each stray name, and leaves the rest of it alone. Returns none if
+// that breaks a rule or spoils the map. Rounds count from 0, and a later one is likelier to work.
+pub fn Draft.mended(self, edit rng: Rng, round: Int) -> Draft? {
+  strays = @movable().filter(node => @straying(node) > 0)
+  reach = mending_reach + round * reach_per_round
+  loose = @movable().filter(node => strays.any(stray => @at[stray].distance(@at[node]) <= reach))
+
+  var draft = Draft { ..self, minds_names: true }
+  draft.anneal(edit rng, loose, mending_moves * loose.size)
+  spoiled = @movable().sum(node => draft.ugliness(node) - @ugliness(node))
+  if draft.has_fault() or spoiled > (round + 1) * ugliness_per_round { none } else { draft }
+}
+
+fn Draft.anneal(edit self, edit rng: Rng, nodes: [Int], move_count: Int) {
+  for move in 0..move_count {
+    cooled = (last_temperature / first_temperature).pow(F64(move) / F64(move_count))
+    tolerance = -first_temperature * cooled * (1.0 - rng.float()).ln()
+    node = nodes[rng.below(nodes.size)]
+    @try_move(edit rng, node, tolerance.to_int() else panic("a tolerance is a small number"))
+  }
 }
 
 // Something that takes up room. A straight link has nothing in the slot for its second run.
@@ -62,7 +87,7 @@ data Piece { kind: Kind, shape: Shape }
 
 const no_piece = Piece { kind: :nothing, shape: Shape.between(origin, origin) }
 
-type Draft {
+pub type Draft {
   network: read Network,
   labels: [Label],
   at: List<Point>,            // For each node.
@@ -71,8 +96,12 @@ type Draft {
   links_at: List<List<Int>>,  // For each node.
   // Two for each node, then two for each link, and then those that never move.
   pieces: List<Piece>,
-  slots: List<List<Int>>,  // For each node, the pieces that move with it.
+  slots: List<List<Int>>,     // For each node, the pieces that move with it.
+  minds_names: Bool = false,  // Whether a stray name counts as a fault.
 }
+
+// Every node but Ah.
+fn Draft.movable(self) -> List<Int> { List.filled_by(@at.size - 1, i => i + 1) }
 
 fn label_slot(node: Int) -> Int { 2 * node }
 fn run_slot(network: Network, link: Int) -> Int { 2 * (network.nodes.size + link) }
@@ -150,11 +179,10 @@ fn Draft.label_box(self, node: Int) -> Shape {
 }
 
 // Changes something about one node, and undoes that if it costs more than `tolerance`.
-fn Draft.try_move(edit self, edit rng: Rng, tolerance: Int) {
-  node = rng.between(1, @at.size - 1)
+fn Draft.try_move(edit self, edit rng: Rng, node: Int, tolerance: Int) {
   link = @links_at[node][rng.below(@links_at[node].size)]
   saved = (@at[node], @sides[node], @slants_first[link])
-  limit = @ugliness(node) + @breaches(@slots[node]) + tolerance
+  limit = @ugliness(node) + @faults(node) + tolerance
 
   shifts = rng.chance(0.7)
   if shifts {
@@ -171,7 +199,7 @@ fn Draft.try_move(edit self, edit rng: Rng, tolerance: Int) {
   if rng.chance(if shifts { 0.2 } else { 0.5 }) { @slants_first[link] = not @slants_first[link] }
   @place(node)
   ugliness = @ugliness(node)
-  if ugliness <= limit and ugliness + @breaches(@slots[node]) <= limit { return }
+  if ugliness <= limit and ugliness + @faults(node) <= limit { return }
 
   (at, side, slants_first) = saved
   @at[node] = at
@@ -182,6 +210,32 @@ fn Draft.try_move(edit self, edit rng: Rng, tolerance: Int) {
 
 fn breach(pixels: Int) -> Int {
   if pixels > 0 { breach_cost + breach_cost_per_pixel * pixels } else { 0 }
+}
+
+fn Draft.has_fault(self) -> Bool { @movable().any(node => @faults(node) > 0) }
+
+fn Draft.faults(self, node: Int) -> Int {
+  @breaches(@slots[node]) + if @minds_names { @straying(node) } else { 0 }
+}
+
+// The cost of this node's name seeming to be another's, and of another's seeming to be its own.
+fn Draft.straying(self, node: Int) -> Int {
+  var cost = @mix_up(node, terminus)
+  for other in 1..@at.size {
+    if other != node { cost += @mix_up(node, other) + @mix_up(other, node) }
+  }
+
+  cost
+}
+
+// The cost of one node's name being too near to the other's ring.
+fn Draft.mix_up(self, named: Int, other: Int) -> Int {
+  name = @labels[named].name_box(@pieces[label_slot(named)].shape, @sides[named].is_east)
+  breach(@ring(named).gap(name) + name_lead - @ring(other).gap(name))
+}
+
+fn Draft.ring(self, node: Int) -> Ring {
+  Ring { centre: @at[node], radius: @network.nodes[node].radius() }
 }
 
 // The cost of the rules that these pieces break.
@@ -285,7 +339,7 @@ fn turn_cost(arriving: Point, leaving: Point) -> Int {
   }
 }
 
-fn Draft.finish(self) -> Layout {
+pub fn Draft.finish(self) -> Layout {
   Layout {
     spots: List.filled_by(@at.size, node => {
       Spot { at: @at[node], label: @label_box(node), is_east: @sides[node].is_east }

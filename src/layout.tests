@@ -10,8 +10,8 @@ test "most sketches can be arranged, with names clear and no stray crossings" {
     var rng = random.new(seed)
     tale = story.invent(edit rng)
     network = sketch(edit rng, tale.journeys)
-    layout =
-      arrange(edit rng, network, network.nodes.map(node => label(tale, node.site))) else continue
+    labels = network.nodes.map(node => label(tale, node.site))
+    layout = (arrange(edit rng, network, labels) else continue).finish()
     arranged += 1
     names = layout.spots[1..].map(spot => spot.label)
     expect clearance.names_are_clear(names, layout.runs.map(run => run.shape()) + [ground.aisle])
