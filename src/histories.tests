@@ -187,3 +187,24 @@ test "no memory keeps a carrier for longer than there is between its stops" (see
     }
   }
 }
+
+// Words for what only someone of this age can do. Everyone that the memory tags has to be that old.
+table Pursuit | age: Int | words: Str {
+  schooling   | 5        | "sports day|Class |lesson|homework|spelling|prize day|playground"
+  cycling     | 5        | "cycled|rode "
+  adult_life  | 18       | " bet |drove|hired|interview|proposed|bottle"
+}
+
+test "nobody in a memory is too young for what it has them do" (seed: u32) {
+  family = family_of(seed)
+  for scene in Scene.all {
+    people = Role.all.filter(role => role != :dog and scene.memory.contains("[{role.name}]"))
+    for pursuit in Pursuit.all {
+      if not pursuit.words.split('|').any(words => scene.memory.contains(words)) { continue }
+      for month in family.met - 48..family.wedding {
+        if not scene.fits(family, month) { continue }
+        for role in people { expect (month - family.life(role).born) / 12 >= pursuit.age }
+      }
+    }
+  }
+}

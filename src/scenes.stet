@@ -5,6 +5,7 @@
 // - It makes sense whichever scene brought the first carrier, and whichever takes the second.
 // - The stops before and after it may be only a month away, so it keeps no carrier for that long.
 // - If its words tie it to a milestone, they have a Cue in histories.tests.
+// - The niece may be only three. Words that need someone older have a Pursuit in histories.tests.
 import ./calendar { Month, Season }
 import ./carriers { Carrier }
 import ./family { Family }
