@@ -184,7 +184,7 @@ pub table Scene | place: Place | from: Carrier? | to: Carrier | occasion: Occasi
   pear_tree      | :vicarage      | :kite      | :vicar     | :together   | :all_year | "The kite came down in the vicar's pear tree, and he asked if he might have a go."
   so_sorry       | :common        | :kite      | :tent      | :together   | :all_year | "[groom] landed the kite on a stranger's tent, and was so sorry that he bought it."
   better_leeks   | :allotments    | :kite      | :cap       | :together   | :all_year | "The kite took off [grandad]'s cap, and put it down two plots away, among better leeks."
-  sports_day     | :school        | :ribbon    | :rabbit    | :together   | :summer   | "[niece] won nothing on sports day, so [bride] cut a yard of blue ribbon and decorated the rabbit."
+  no_prize       | :school        | :ribbon    | :rabbit    | :together   | :summer   | "[niece] won nothing at the fête, so [bride] cut a yard of blue ribbon and decorated the rabbit."
   regatta        | :boathouse     | :ribbon    | :trombone  | :together   | :summer   | "[best_man] opened the regatta an hour early, by putting his trombone slide through the ribbon."
   rattle         | :tea_rooms     | :ribbon    | :jigsaw    | :together   | :all_year | "[groom] promised [bride] Venice, and it came tied in blue ribbon, in a thousand pieces."
   dryer          | :launderette   | :tent      | :scarf     | :together   | :all_year | "The tent put itself up in the big dryer, and [groom] went in after it, paying out his scarf."
