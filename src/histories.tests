@@ -208,3 +208,8 @@ test "nobody in a memory is too young for what it has them do" (seed: u32) {
     }
   }
 }
+
+test "Aunt Maud is Father's sister, and not Mother's" {
+  text = whos_who(family_of(12))
+  expect text.contains("Aunt Maud is his sister, and Mother is Maureen (b. 1936).")
+}
