@@ -213,3 +213,21 @@ test "Aunt Maud is Father's sister, and not Mother's" {
   text = whos_who(family_of(12))
   expect text.contains("Aunt Maud is his sister, and Mother is Maureen (b. 1936).")
 }
+
+// A reader takes "he" or "his" for the last person who was named before its clause.
+test "the histories never seem to call a woman he or his" (seed: u32) {
+  family = family_of(seed)
+  for history in family.histories() {
+    var last_named: Role? = none
+    for clause in history.text.split_in(ascii_set(",.")) {
+      words = clause.replace("’", " ").words().map(word => "{word}")
+      if words.any(word => word is "He" | "he" | "His" | "his" | "him") {
+        expect last_named is some(:groom | :father | :grandad | :best_man)
+      }
+
+      for word in words {
+        last_named = Role.all.first_where(role => family.life(role).name == word) else last_named
+      }
+    }
+  }
+}
