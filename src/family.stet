@@ -177,8 +177,8 @@ pub fn Family.histories(self) -> List<History> {
 
   hers = [
     "Father was {@life(:father).name} {@surname} ({@years(:father)}), who died in",
-    "{date(@father_died())}. Mother is {@life(:mother).name} ({@years(:mother)}), and",
-    "{@called(:aunt)} is his sister. {bride}’s sister {@called(:sister)} has a daughter,",
+    "{date(@father_died())}. {@called(:aunt)} is his sister, and Mother is {@life(:mother).name}",
+    "({@years(:mother)}). {bride}’s sister {@called(:sister)} has a daughter,",
     "{@called(:niece)} ({@years(:niece)}). {@called(:neighbour)} has always lived next door.",
   ]
 
