@@ -110,3 +110,11 @@ test "a name between commas stays with the phrase before it" {
   comma = each(",", "،")
   expect split("take you{comma} Tom{comma} for ever") == "take you{comma} Tom{comma}/for ever"
 }
+
+expect split("I, Jane M. Smith, take you, Dr. John Q. Cole, here at St. Mary's, to be my husband.")
+  == "I,/Jane M. Smith,/take you,/Dr. John Q. Cole,/here at St. Mary's,/to be my husband."
+
+expect split("So do I. Rev. J.R. Cole knows it. Mr. and Mrs. Cole at last. Plan B. Always")
+  == "So do I./Rev. J.R. Cole knows it./Mr. and Mrs. Cole at last./Plan B. Always"
+
+expect split("Plan B.|Always, [groom]. Always") == "Plan B./Always, [groom]. Always"
