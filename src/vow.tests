@@ -118,3 +118,63 @@ expect split("So do I. Rev. J.R. Cole knows it. Mr. and Mrs. Cole at last. Plan 
   == "So do I./Rev. J.R. Cole knows it./Mr. and Mrs. Cole at last./Plan B. Always"
 
 expect split("Plan B.|Always, [groom]. Always") == "Plan B./Always, [groom]. Always"
+
+// Words with a full stop after them, and whether it only marks them as shortened.
+table Stopped | spelling: Str | is_short: Bool = false {
+  mr          | "Mr."         | true
+  mrs         | "Mrs."        | true
+  ms          | "Ms."         | true
+  dr          | "Dr."         | true
+  rev         | "Rev."        | true
+  st          | "St."         | true
+  two_titles  | "Rev.Dr."     | true
+  initial     | "M."          | true
+  initials    | "J.R.R."      | true
+  i_first     | "I.M."        | true
+  i_last      | "J.I."        | true
+  accented    | "É."          | true
+  combined    | "E\u{301}."   | true
+  cyrillic    | "Ж."          | true
+  pronoun     | "I."
+  lower_title | "dr."
+  upper_title | "MR."
+  unlisted    | "Prof."
+  longer      | "Revs."
+  ordinal     | "1St."
+  lower       | "a."
+  digit       | "2."
+  capitals    | "OK."
+  degree      | "Ph.D."
+  unstopped   | "J.RR."
+  shouted     | "DON'T."
+  ampersand   | "R&B."
+  uncased     | "誓."
+  trailing    | "B..."
+  bracketed   | "(B)."
+}
+
+test "a full stop ends a phrase unless it closes a title or initials" {
+  word = each(Stopped.all)
+  (open, close) = each(
+    ("", ""),
+    ("to ", ""),
+    ("to—", ""),
+    ("to,", ""),
+    ("(", ")"),
+    ("to—“", "”"),
+    ("« ", " »"),
+    ("\u{200e}", "\u{200e}"),
+  )
+
+  start = "{open}{word.spelling}{close}"
+  expect split("{start} Cole") == if word.is_short { "{start} Cole" } else { "{start}/Cole" }
+}
+
+test "another pause after a title or initials still ends the phrase" {
+  word = each(Stopped.all.filter(word => word.is_short)).spelling
+  pause = each(",", ";", "!", "…", ".", " .", "),")
+  expect split("to {word}{pause} for ever") == "to {word}{pause}/for ever"
+}
+
+expect split("誓います。Dr. Cole") == "誓います。/Dr. Cole"
+expect split("私はJ. Cole") == "私はJ. Cole"
