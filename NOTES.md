@@ -1,8 +1,7 @@
 # Notes
 
 ## Open questions about the spec
-- Should a full stop after a title or an initial end a phrase? It does, so "Dr. J. Cole" takes three
-  zones unless the vow is split with `|`. The other way is a list of English abbreviations.
+None.
 
 ## Rules that must always hold
 1. Every line is a journey: its memories are in order, and whatever carries the speck away from one
@@ -34,9 +33,11 @@
   Numbers and symbols count as words, and punctuation and invisible characters don't.
 - A pause in the vow is any script's comma, colon, full stop or the like, or … or —. It needs a
   space after it, except in Chinese and Japanese, and keeps its closing quotes and brackets.
+- A title or initials may be in quotes or brackets, and an initial may be any script's capital.
+  Another pause after one, as in "Dr.," or "B...", still ends the phrase.
 - When a vow is split at its punctuation, a lone word between commas stays with the phrase before
-  it, and a run of more than ten words is divided evenly. Loose punctuation, as in ". . .", gets a
-  zone to itself only if it's set apart by `|` or line breaks.
+  it, and a run of more than ten words is divided evenly, even through a name. Loose punctuation, as
+  in ". . .", gets a zone to itself only if it's set apart by `|` or line breaks.
 - A line break before or after the whole vow doesn't count, so it's still split at its punctuation.
 - A long vow is set smaller, without zone numbers. If it still doesn't fit, the whole sheet grows.
 - The town's language is English. A vow can be in any script, but the widths of letters other than

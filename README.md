@@ -19,6 +19,9 @@ one thin line leads out to Bless You. Under the map are a journey planner and th
 - Each run invents a new town. Its seed is on the map as "Map No.", and `--seed` draws it again.
 - `--vow` is as much of the vow as she gets through. It's split at its punctuation, or only at `|`
   and line breaks if it has any. `[bride]` and `[groom]` become the couple's names.
+- A full stop doesn't end a phrase when it closes Mr, Mrs, Ms, Dr, Rev or St, spelt just so, or a
+  word that's only initials, such as "M." or "J.R.". A lone "I." does end one. This is a guess, and
+  it's wrong in "Plan B. Always". `|` overrides it, as in "Plan B.|Always".
 - `--text` tells the same story in plain words.
 
 The map is a poster, about 2,800 pixels wide, so open it in a browser and wander about. Most take

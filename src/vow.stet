@@ -40,9 +40,9 @@ fn is_visible(char: Char) -> Bool {
 }
 
 // Numbers and symbols, such as a heart, count as words.
-fn has_word(text: Str) -> Bool {
-  text.chars.any(char => is_visible(char) and not is_punctuation(char))
-}
+fn is_in_word(char: Char) -> Bool { is_visible(char) and not is_punctuation(char) }
+
+fn has_word(text: Str) -> Bool { text.chars.any(is_in_word) }
 
 fn is_punctuation(char: Char) -> Bool { unicode.category(char).label.starts_with("P") }
 
@@ -111,9 +111,42 @@ fn clauses(vow: Str) -> List<Text> {
 
       clause.push_char(char)
     }
+
+    if pause == '.' and is_shortened(word.cut_last('.').0) { pause = none }
   }
 
   found + [clause]
+}
+
+const titles: List<Text> = ["Mr", "Mrs", "Ms", "Dr", "Rev", "St"]
+
+// Whether a full stop after this would close a title, or a word that's only initials.
+fn is_shortened(before_stop: Str) -> Bool {
+  // A word needs no space before it after a dash or the like, or in Chinese and Japanese.
+  word = tail_after(before_stop, char => is_wide(char) or (is_pause(char) and char != '.'))
+  if titles.has(tail_after(word, char => not is_in_word(char))) { return true }
+
+  var letters = ""
+  for char in word.chars {
+    if is_in_word(char) or not letters.is_empty() { letters.push_char(char) }
+  }
+
+  letters != "I" and letters.split('.').all(is_capital)
+}
+
+// What follows the last character that `is_break` picks, or else the whole text.
+fn tail_after(text: Str, is_break: fn(Char) -> Bool) -> Text {
+  var tail = ""
+  for char in text.chars {
+    if is_break(char) { tail.clear() } else { tail.push_char(char) }
+  }
+
+  tail
+}
+
+// One capital letter, with any accents.
+fn is_capital(text: Str) -> Bool {
+  unicode.grapheme_count(text) == 1 and unicode.category(text.char_list()[0]) is :uppercase_letter
 }
 
 // The first and last code points of each range of them, in order.
