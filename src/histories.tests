@@ -133,7 +133,7 @@ test "every cue is in some memory, and every milestone's memory has a cue" {
 test "the text gives each memory its own date, and ends with the histories" (seed: u32) {
   var rng = random.new(seed)
   tale = story.invent(edit rng)
-  text = tale.text()
+  text = tale.text(seed)
   expect date_after(text, "{tale.town},") == tale.family.wedding
   for journey in tale.journeys {
     for stop in journey.stops {

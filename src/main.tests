@@ -49,3 +49,15 @@ test "a vow that isn't UTF-8 is refused" with scenarios {
     expect run_command("--seed 7 --vow {vow}").exit_code == 2
   })
 }
+
+test "the text gives its seed, whether that was given or chosen" with scenarios {
+  set_time_limit(120s)
+  with_tool(() => {
+    heading = "All Lines to the Sneeze: Nettlebridge St Mary, September 1998 (Map No. 12)\n\n"
+    expect run_command("--seed 12 --text").stdout.starts_with(heading)
+
+    fresh = run_command("--text").stdout
+    (_, some(number)) = fresh.lines()[0].cut_text(" (Map No. ") else panic("it has a number")
+    expect run_command("--seed {number.trim_suffix(")")} --text").stdout == fresh
+  })
+}

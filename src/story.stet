@@ -172,8 +172,8 @@ pub fn Story.journeys_by_speck(self) -> List<Journey> {
 pub fn Closure.notice(self) -> Text { "Demolished {year(@month)}, now {@successor}" }
 
 // The whole story as plain text.
-pub fn Story.text(self) -> Text {
-  var text = "All Lines to the Sneeze: {@town}, {date(@family.wedding)}\n"
+pub fn Story.text(self, seed: u64) -> Text {
+  var text = "All Lines to the Sneeze: {@town}, {date(@family.wedding)} (Map No. {seed})\n"
   for journey in @journeys_by_speck() {
     text.add("\n{journey.speck.title} Line\n")
     for stop in journey.stops {

@@ -16,7 +16,7 @@ from sheet import SVG, disc, draw, groups, numbers, run, walk, words
 
 Stop = namedtuple("Stop", "line name date notice memory ride")
 Line = namedtuple("Line", "title stops arrival")
-Story = namedtuple("Story", "town wedding lines sneeze blessing histories")
+Story = namedtuple("Story", "town wedding number lines sneeze blessing histories")
 
 STOP = r"  (.+), (\w+ \d+)(?: \((Demolished .+)\))?\n    (.+)\n    Onward (.+)\.\n"
 
@@ -30,7 +30,7 @@ def read_story(text):
         assert re.sub(STOP, "", body) == "", body
         lines.append(Line(title, [Stop(title, *stop) for stop in re.findall(STOP, body)], arrival))
     return Story(
-        *re.fullmatch(r"All Lines to the Sneeze: (.+), (.+)", heading).groups(),
+        *re.fullmatch(r"All Lines to the Sneeze: (.+), (.+) \(Map No\. (\d+)\)", heading).groups(),
         lines,
         *re.fullmatch(r"Ah\n  (.+)\nBless You\n  (.+)", ending).groups(),
         [re.fullmatch(r"(.+)\n  (.+)\n?", history).groups() for history in (couple, hers, his)],
@@ -164,6 +164,7 @@ def check_panels(root, story, seed):
     _, wedding, town, _, number = words(groups(root, "banner")[0])
     assert wedding.endswith(f" wedding of {names}, {story.wedding}"), wedding
     assert (town, number) == (story.town.upper(), f"Map No. {seed}")
+    assert story.number == str(seed)
 
 
 def check_river(root, stations):
@@ -177,10 +178,16 @@ def check_river(root, stations):
 
 
 def check_seed():
-    """The number on a fresh map draws it again, and another vow changes only the zones."""
+    """The number on a fresh map or story draws it again, and another vow changes only the zones."""
     fresh = run()
     seed = re.search(rb">Map No\. (\d+)<", fresh).group(1).decode()
     assert run("--seed", seed) == fresh, f"map {seed} doesn't repeat"
+
+    story = read_story(run("--text").decode())
+    print("fresh seed", story.number, flush=True)
+    root = draw("--seed", story.number)
+    check_stations(root, story)
+    check_panels(root, story, story.number)
 
     usual, vowed = draw("--seed", "4"), draw("--seed", "4", "--vow", "I, [bride], take you, [groom], for—")
     for name in ("banner", "river", "scenery", "track", "station", "terminus", "legend"):
