@@ -38,6 +38,7 @@ None.
 - When a vow is split at its punctuation, a lone word between commas stays with the phrase before
   it, and a run of more than ten words is divided evenly, even through a name. Loose punctuation, as
   in ". . .", gets a zone to itself only if it's set apart by `|` or line breaks.
+- A control character in the vow is shown as U+FFFD, in the text as on the map.
 - A line break before or after the whole vow doesn't count, so it's still split at its punctuation.
 - A long vow is set smaller, without zone numbers. If it still doesn't fit, the whole sheet grows.
 - The town's language is English. A vow can be in any script, but the widths of letters other than

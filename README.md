@@ -22,7 +22,8 @@ one thin line leads out to Bless You. Under the map are a journey planner and th
 - A full stop doesn't end a phrase when it closes Mr, Mrs, Ms, Dr, Rev or St, spelt just so, or a
   word that's only initials, such as "M." or "J.R.". A lone "I." does end one. This is a guess, and
   it's wrong in "Plan B. Always". `|` overrides it, as in "Plan B.|Always".
-- `--text` tells the same story in plain words. Its first line ends with the map's number.
+- `--text` tells the same story in plain words. Its first line gives the map's number, and its last
+  lines show how the vow is split into zones.
 
 The map is a poster, about 2,800 pixels wide, so open it in a browser and wander about. Most take
 under a second to make. The exit code is 2 for a wrong option, and 1 if the map can't be saved.

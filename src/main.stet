@@ -51,5 +51,9 @@ fn compose(seed: u64, supplied: vow.Phrases?, as_text: Bool) -> Text uses nothin
   var rng = random.new(seed)
   town = chart.invent(edit rng)
   phrases = vow.spoken(supplied else vow.usual(edit rng), town.story.family)
-  if as_text { town.story.text(seed) } else { poster.render(town, phrases, seed) }
+  if as_text {
+    town.story.text(seed) + vow.listing(phrases)
+  } else {
+    poster.render(town, phrases, seed)
+  }
 }

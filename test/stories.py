@@ -16,14 +16,15 @@ from sheet import SVG, disc, draw, groups, numbers, run, walk, words
 
 Stop = namedtuple("Stop", "line name date notice memory ride")
 Line = namedtuple("Line", "title stops arrival")
-Story = namedtuple("Story", "town wedding number lines sneeze blessing histories")
+Story = namedtuple("Story", "town wedding number lines sneeze blessing histories vow")
 
 STOP = r"  (.+), (\w+ \d+)(?: \((Demolished .+)\))?\n    (.+)\n    Onward (.+)\.\n"
 
 
 def read_story(text):
     """Takes apart what --text prints, and leaves none of it unread."""
-    heading, *sections, ending, couple, hers, his = text.split("\n\n")
+    heading, *sections, ending, couple, hers, his, vow = text.split("\n\n")
+    assert re.fullmatch(r"The vow\n(  .+\n)+", vow), vow
     lines = []
     for section in sections:
         title, body, arrival = re.fullmatch(r"(\w+) Line\n((?s:.*\n))  Ah\n    (.+)", section).groups()
@@ -33,7 +34,8 @@ def read_story(text):
         *re.fullmatch(r"All Lines to the Sneeze: (.+), (.+) \(Map No\. (\d+)\)", heading).groups(),
         lines,
         *re.fullmatch(r"Ah\n  (.+)\nBless You\n  (.+)", ending).groups(),
-        [re.fullmatch(r"(.+)\n  (.+)\n?", history).groups() for history in (couple, hers, his)],
+        [re.fullmatch(r"(.+)\n  (.+)", history).groups() for history in (couple, hers, his)],
+        re.findall(r"\n  (.+)", vow),
     )
 
 
@@ -167,6 +169,22 @@ def check_panels(root, story, seed):
     assert story.number == str(seed)
 
 
+def check_vow(root, story):
+    """The phrases that the text lists are the map's zones, from the outermost in."""
+    zones = [[row.text for row in zone if row.get("font-style") == "italic"] for zone in groups(root, "zone")]
+    assert [" ".join(rows) for rows in zones] == story.vow, story.vow
+
+
+def check_supplied_vows():
+    for vow in [
+        "I, [bride], take you, Dr. [groom] Q. Cole, & <all> that. Plan B. Always",
+        "אני [bride]|病める時も\n. . .\r\nbell\a escape\x1b[2J \uffff\u2028end|",
+        "|".join(f"for better {n}," for n in range(6500)),
+    ]:
+        arguments = "--seed", "1", "--vow", vow
+        check_vow(draw(*arguments), read_story(run(*arguments, "--text").decode()))
+
+
 def check_river(root, stations):
     """The ferry, the ford, the bridge and the boathouse are on its bank. Returns how many there are."""
     river = walk(groups(root, "river")[0][0])
@@ -188,6 +206,7 @@ def check_seed():
     root = draw("--seed", story.number)
     check_stations(root, story)
     check_panels(root, story, story.number)
+    check_vow(root, story)
 
     usual, vowed = draw("--seed", "4"), draw("--seed", "4", "--vow", "I, [bride], take you, [groom], for—")
     for name in ("banner", "river", "scenery", "track", "station", "terminus", "legend"):
@@ -205,9 +224,11 @@ def main():
         stations = check_stations(root, story)
         check_tracks(root, story, stations)
         check_panels(root, story, seed)
+        check_vow(root, story)
         landings += check_river(root, stations)
     assert landings > 0, "none of these maps has a waterside station"
     check_seed()
+    check_supplied_vows()
 
 
 main()
