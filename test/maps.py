@@ -10,8 +10,9 @@ import re
 import sys
 import unicodedata
 from datetime import datetime
+from xml.etree import ElementTree
 
-from sheet import SVG, disc, draw, groups, numbers, walk, words
+from sheet import SVG, disc, draw, groups, numbers, run, walk, words
 
 
 def text_boxes(element, shift=0.0, scale=1.0):
@@ -175,7 +176,11 @@ def main():
 
     # Father's Wardrobe on the first, and The Institute on the second, are hemmed in by other stations.
     for seed in ("21", "210"):
-        check_own_rings(draw("--seed", seed))
+        run("--seed", seed, "--out", "map.svg")
+        root = ElementTree.parse("map.svg").getroot()
+        check_names(root)
+        check_own_rings(root)
+        check_lines(root)
 
     # The last of these is nearly the longest argument that Linux will pass.
     for phrases in [
