@@ -198,8 +198,8 @@ fn Draft.try_move(edit self, edit rng: Rng, node: Int, tolerance: Int) {
 
   if rng.chance(if shifts { 0.2 } else { 0.5 }) { @slants_first[link] = not @slants_first[link] }
   @place(node)
-  ugliness = @ugliness(node)
-  if ugliness <= limit and ugliness + @faults(node) <= limit { return }
+  budget = limit - @ugliness(node)
+  if @faults(node, budget) <= budget { return }
 
   (at, side, slants_first) = saved
   @at[node] = at
@@ -214,8 +214,10 @@ fn breach(pixels: Int) -> Int {
 
 fn Draft.has_fault(self) -> Bool { @movable().any(node => @faults(node) > 0) }
 
-fn Draft.faults(self, node: Int) -> Int {
-  @breaches(@slots[node]) + if @minds_names { @straying(node) } else { 0 }
+// The cost of the rules that a node breaks. It may stop counting once that's over `budget`.
+fn Draft.faults(self, node: Int, budget: Int = Int.max_value()) -> Int {
+  cost = @breaches(@slots[node], budget)
+  if @minds_names and cost <= budget { cost + @straying(node) } else { cost }
 }
 
 // The cost of this node's name seeming to be another's, and of another's seeming to be its own.
@@ -239,9 +241,10 @@ fn Draft.ring(self, node: Int) -> Ring {
 }
 
 // The cost of the rules that these pieces break.
-fn Draft.breaches(self, slots: [Int]) -> Int {
+fn Draft.breaches(self, slots: [Int], budget: Int) -> Int {
   var cost = 0
   for slot in slots {
+    if cost > budget { break }
     piece = @pieces[slot]
     if piece.kind is :nothing { continue }
     cost += breach(piece.shape.overhang(ground.frame))
