@@ -13,11 +13,14 @@ None.
 4. Every name can be read: no track, station or other name touches it. A station's name is nearer
    to its own ring than to any other, Ah's included, from the name itself to the ring's edge.
 5. The Pollen Line starts under the lime trees, at the first quarrel. The Dust Line starts in her
-   late father's wardrobe, and leaves by the borrowed jacket. One thin line leaves Ah, for Bless You.
+   late father's wardrobe, and leaves by the borrowed jacket. One thin line leaves Ah, for Bless
+   You.
 6. The fare zones give the whole vow, in order, and tighten toward Ah.
 7. The same seed and vow always give the same map, and `--text` tells that map's story. The number
    that it prints draws that story, and the phrases that it lists are that map's zones, in order.
 8. A station is marked closed if it has been demolished, and otherwise it isn't.
+9. People note a map's number to get their town again. Stations and labels may move between
+   versions, but at least 19 in 20 of maps 0 to 399 keep their town and story.
 
 ## Other rules
 - Each line has five or six stops before Ah. A map has three or four interchanges, and up to five
