@@ -61,6 +61,9 @@ fresh random number.
   that holds the vow is kept clear too. Tracks meet only at a station of both. It's proved that
   the boxes and the tracks' middle lines which pass share no whole-pixel point that they shouldn't.
   That the checks leave room for a track's width is only tested.
+- Each station's name is nearer to its own ring than to any other, Ah's included. It's proved that a
+  name which passes is, measuring from the box around the name to each ring's edge. That the box is
+  where the name is drawn is only tested, and so is Ah's own name, which is inside its ring.
 - The story gets a second look too, which includes that each memory is in its season.
 
 **Only tested**
@@ -68,13 +71,17 @@ fresh random number.
   src/histories.tests reads both, and knows a memory's subject by a list of phrases.
 - That no memory keeps a carrier for longer than there is between its stops. That too is known by a
   list of phrases.
+- That nobody is too young for their memory, again by a list of phrases, and that no "he" or "his"
+  in Who's Who seems to mean a woman.
 - That the SVG shows what was planned. test/maps.py reads finished maps, and checks their names,
-  crossings, dates and zones with geometry of its own, on vows of up to 6,500 phrases.
+  rings, crossings, dates and zones with geometry of its own, on vows of up to 6,500 phrases.
 - That the SVG tells the same story as `--text`, and crosses out just the demolished stations.
-  test/stories.py compares the labels, tracks, arrows, planner, histories and banner.
+  test/stories.py compares the labels, tracks, arrows, planner, histories, banner and zones.
 - The number of interchanges and closed stations, the river's course, the splitting of the vow, its
-  order in the zones and which way it runs, that the vow doesn't change the town, and that a map's
-  number draws it again.
+  order in the zones and which way it runs, that the vow doesn't change the town, and that the
+  number on a map or in its text draws it again.
+- That old numbers keep their stories. slow/towns.py tries maps 0 to 399, and the gate doesn't run
+  it.
 - That a town is found at all. The search starts again until it has one.
 
 That the sentences make sense together in other ways rests on how they're written, as
