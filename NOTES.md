@@ -12,15 +12,22 @@ None.
 3. Lines meet only at a place that both of their stories visit, and there they always do.
 4. Every name can be read: no track, station or other name touches it. A station's name is nearer
    to its own ring than to any other, Ah's included, from the name itself to the ring's edge.
+   Whatever names are given, no words are cut short or run out of Ah's ring, the banner, a panel or
+   the sheet, and a name's word of up to 15 characters is never broken across rows.
 5. The Pollen Line starts under the lime trees, at the first quarrel. The Dust Line starts in her
    late father's wardrobe, and leaves by the borrowed jacket. One thin line leaves Ah, for Bless
    You.
 6. The fare zones give the whole vow, in order, and tighten toward Ah.
-7. The same seed and vow always give the same map, and `--text` tells that map's story. The number
-   that it prints draws that story, and the phrases that it lists are that map's zones, in order.
+7. The same seed and options always give the same map, and `--text` tells that map's story. The
+   number that it prints draws that story, and the phrases that it lists are that map's zones, in
+   order.
 8. A station is marked closed if it has been demolished, and otherwise it isn't.
 9. People note a map's number to get their town again. Stations and labels may move between
    versions, but at least 19 in 20 of maps 0 to 399 keep their town and story.
+10. `--name`, `--town` and `--wedding` never change which story a map number tells: its lines, stops,
+    memories, carriers, closures and built-in vow. A name never changes where the vow is split.
+11. `--wedding` moves every other date by the same whole number of years.
+12. An invented name never equals a given one, or another invented one.
 
 ## Other rules
 - Each line has five or six stops before Ah. A map has three or four interchanges, and up to five
@@ -47,4 +54,16 @@ None.
 - The town's language is English. A vow can be in any script, but the widths of letters other than
   Latin ones are estimated, so they may be drawn a little stretched.
 - A phrase runs the way that its letters do, so Hebrew and Arabic are read from the right. One with
-  letters of both kinds, such as a name, runs the way that most of the vow's words do.
+  letters of both kinds, such as a name, runs the way that most of the vow's words do. In that
+  count, `[bride]` and `[groom]` are one word each, read from the left, whatever names are given.
+- In a name or a town, any of Unicode's spaces counts as a space. A tab or a line feed is a control
+  character, even at an end, and so are the codes that embed, override or isolate a direction.
+  Joiners are allowed. An invisible letter doesn't count as a letter.
+- A wrong `--name` is refused even if a later one gives that role again.
+- The two surnames can clash like any other names, but the town can't. Accents count in a clash.
+- A name's longer word is broken only if it doesn't fit a row, and at a hyphen if it has one.
+- The banner sets a given town in capitals, as it does an invented one.
+- Long names are set smaller where they wouldn't fit the banner, Ah's ring or a zone. If the labels
+  have no room, all their memories are set smaller, and the whole sheet grows to make up for it.
+- With other names, a map keeps its river's name and its districts, though they may move. `--town`
+  and `--wedding` move nothing.
