@@ -8,6 +8,7 @@ import ./ground
 import ./labels { Label, label }
 import ./layout { Layout, arrange }
 import ./network { Network, are_unique, sketch }
+import ./particulars { Particulars }
 import ./river { Terrain }
 import ./routes { are_five_lines }
 import ./scenery { Feature }
@@ -39,18 +40,34 @@ pub fn invent(edit rng: Rng) -> Chart {
     tale = story.invent(edit rng)
     for _ in 0..tries_per_story {
       chart = attempt(edit rng, tale) else continue
-      if not is_legible(chart) { panic("the layout broke a rule of the drawing") }
-      if not is_faithful(chart) { panic("the layout isn't of this network") }
-      if not names_are_beside_rings(chart) { panic("a name is beside the wrong station") }
+      check(chart)
       return chart
     }
   }
 }
 
+fn check(chart: Chart) {
+  claim is_legible(chart) and is_faithful(chart) and has_no_stray_name(chart)
+
+  if not is_legible(chart) { panic("the layout broke a rule of the drawing") }
+  if not is_faithful(chart) { panic("the layout isn't of this network") }
+  if not names_are_beside_rings(chart) { panic("a name is beside the wrong station") }
+}
+
+// The same town, for a real wedding.
+pub fn Chart.retold(self, given: Particulars) -> Chart {
+  claim result.story.repeats(@story, @story.family.shift_for(result.story.family.wedding))
+  claim is_legible(result) and is_faithful(result)
+  claim has_no_stray_name(result)
+
+  tale = given.retell(@story)
+  chart = Chart { ..self, story: tale, labels: @network.nodes.map(node => label(tale, node.site)) }
+  check(chart)
+  chart
+}
+
 fn attempt(edit rng: Rng, story: Story) -> Chart? {
-  proved require story.holds_together()
-    and story.has_pollen_and_dust()
-    and are_five_lines(story.journeys)
+  proved require story.is_sound()
 
   network = sketch(edit rng, story.journeys)
   labels = network.nodes.map(node => label(story, node.site))
@@ -79,9 +96,7 @@ fn furnish(
   labels: [Label],
   layout: Layout,
 ) -> Chart? {
-  proved require story.holds_together()
-    and story.has_pollen_and_dust()
-    and are_five_lines(story.journeys)
+  proved require story.is_sound()
   proved require are_unique(network.nodes) and network.follows(story.journeys)
 
   terrain = Terrain {

@@ -54,6 +54,7 @@ pub fn invent(edit rng: Rng) -> Family {
   // Only he and Grandad can have died, and everyone is born before the wedding.
   claim every role: Role { role is :father | :grandad or result.life(role).died is none }
   claim every role: Role { result.life(role).born < result.wedding }
+  claim result.has_no_death_to_come()
 
   // The couple are grown up when they meet, and the dog is born before they get it.
   claim result.met - max(result.life(:bride).born, result.life(:groom).born) >= 18 * 12
@@ -91,6 +92,39 @@ pub fn invent(edit rng: Rng) -> Family {
     moved_in,
     adopted: moved_in + rng.between(3, 12),
     proposal: wedding - rng.between(10, 18),
+    wedding,
+  }
+}
+
+// So whoever can come to the wedding still can if it's put off.
+pub spec fn Family.has_no_death_to_come(self) -> Bool {
+  every life in @lives {
+    if life.died is some(died) { died < @wedding }
+  }
+}
+
+// How many months the past moves by, if the wedding is to be in this month.
+pub fn Family.shift_for(self, wedding: Month) -> Int {
+  // It's the whole years that come nearest to that month without passing it.
+  claim result % 12 == 0 and wedding - 12 < @wedding + result <= wedding
+
+  (wedding - @wedding).floor_div(12) * 12
+}
+
+pub fn Family.redated(self, wedding: Month) -> Family {
+  shift = @shift_for(wedding)
+  Family {
+    ..self,
+    lives: @lives.map(life => {
+      Life { ..life, born: life.born + shift, died: life.died.map(died => died + shift) }
+    }),
+    met: @met + shift,
+    quarrel: @quarrel + shift,
+    sailed: @sailed + shift,
+    returned: @returned + shift,
+    moved_in: @moved_in + shift,
+    adopted: @adopted + shift,
+    proposal: @proposal + shift,
     wedding,
   }
 }

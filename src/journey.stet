@@ -55,6 +55,19 @@ pub fn Journey.then(self, stop: Stop) -> Journey? {
   Journey { speck: @speck, stops: @stops + [stop] }
 }
 
+// The same speck has the same memories, each this many months later.
+pub spec fn Journey.repeats(self, other: Journey, shift: Int) -> Bool {
+  @speck == other.speck and @stops.size == other.stops.size and every i in 0..@stops.size {
+    @stops[i].scene == other.stops[i].scene and @stops[i].month == other.stops[i].month + shift
+  }
+}
+
+pub fn Journey.shifted(self, shift: Int) -> Journey {
+  claim result.repeats(self, shift)
+
+  Journey { speck: @speck, stops: @stops.map(stop => Stop { ..stop, month: stop.month + shift }) }
+}
+
 pub fn Journey.last_stop(self) -> Stop { @stops[@stops.size - 1] }
 
 // What the speck is on, after the last stop so far.

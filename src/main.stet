@@ -3,6 +3,7 @@ import io
 import random
 import system
 import ./chart
+import ./particulars { Particulars }
 import ./poster
 import ./vow
 
@@ -11,12 +12,13 @@ import ./vow
 data Options {
   seed: u64?,      // which town to invent (a new one each time, if this is left out)
   vow: Text?,      // the vow, as far as she gets ([bride] and [groom] become names)
+  wedding: Text?,  // the month of a real wedding, from 1950-01 to 2099-12
   out: cli.File?,  // save to this file, in place of printing
   text: Bool,      // tell the story as plain text, in place of the map
 }
 
 Options is cli.Cli {
-  seed as "-s --seed", vow as "--vow WORDS", out as "-o --out FILE"
+  seed as "-s --seed", vow as "--vow WORDS", wedding as "--wedding YYYY-MM", out as "-o --out FILE"
 }
 
 // A seed that's chosen for the user is short enough to copy from the map.
@@ -36,8 +38,12 @@ fn main() -> u8 {
     }
   }
 
+  given = particulars.parse(options.wedding) catch e {
+    return cli.report(cli.invalid("sneeze", e.message))
+  }
+
   seed = options.seed else u64(Random.below(fresh_seeds))
-  output = compose(seed, supplied, options.text)
+  output = compose(seed, supplied, given, options.text)
   io.save_or_print(options.out?.path(), add => add(output)) catch e {
     return io.report(1, "sneeze: {e}")
   }
@@ -46,14 +52,16 @@ fn main() -> u8 {
 }
 
 // It can't reach the clock, fresh random numbers or anything else outside, so a seed repeats.
-fn compose(seed: u64, supplied: vow.Phrases?, as_text: Bool) -> Text uses nothing {
-  // The town is drawn from the seed first, so that it's the same whatever the vow.
+fn compose(seed: u64, supplied: vow.Phrases?, given: Particulars, as_text: Bool) -> Text
+    uses nothing {
+  // The town is drawn from the seed first, so that it's the same whatever else is given.
   var rng = random.new(seed)
   town = chart.invent(edit rng)
-  phrases = vow.spoken(supplied else vow.usual(edit rng), town.story.family)
+  tale = given.retell(town.story)
+  phrases = vow.spoken(supplied else vow.usual(edit rng), tale.family)
   if as_text {
-    town.story.text(seed) + vow.listing(phrases)
+    tale.text(seed) + vow.listing(phrases)
   } else {
-    poster.render(town, phrases, seed)
+    poster.render(town.retold(given), phrases, seed)
   }
 }

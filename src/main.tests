@@ -61,3 +61,19 @@ test "the text gives its seed, whether that was given or chosen" with scenarios 
     expect run_command("--seed {number.trim_suffix(")")} --text").stdout == fresh
   })
 }
+
+fn expect_refused(option: Str, value: Str) {
+  refused = run_command("--seed 21 --out map.svg {option} '{value}'")
+  expect refused.exit_code == 2 and refused.stdout == "" and refused.stderr.contains(option)
+  expect read_file("map.svg") is none
+}
+
+test "map 12's past moves by 29 years for September 2027, and by 28 for February" with scenarios {
+  set_time_limit(120s)
+  with_tool(() => {
+    expect run_command("--seed 12 --text --wedding 2027-09").stdout.contains("Walk, July 2018\n")
+    map = run_command("--seed 12 --wedding 2027-02").stdout
+    expect map.contains(">JULY 2017<") and map.contains("Whitlock, February 2027<")
+    expect_refused("--wedding", "2027-13")
+  })
+}

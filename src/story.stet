@@ -38,7 +38,7 @@ spec fn is_standing(stations: Map<Place, Station>, stop: Stop) -> Bool {
 
 // The lives never contradict each other.
 pub spec fn Story.holds_together(self) -> Bool {
-  routes.repeat_nothing(@journeys) and every line in @journeys {
+  @family.has_no_death_to_come() and routes.repeat_nothing(@journeys) and every line in @journeys {
     routes.are_true_of(line.stops, @family)
       and routes.is_at_wedding(line.carrier(), @family)
       and every stop in line.stops {
@@ -56,6 +56,11 @@ pub spec fn Story.has_pollen_and_dust(self) -> Bool {
     and any line in @journeys {
       line.speck == :dust and father.died is some(died) and died < line.stops[0].month
     }
+}
+
+// All that a story needs before it can be drawn.
+pub spec fn Story.is_sound(self) -> Bool {
+  @holds_together() and @has_pollen_and_dust() and routes.are_five_lines(@journeys)
 }
 
 pub fn invent(edit rng: Rng) -> Story {
@@ -159,6 +164,42 @@ pub fn is_consistent(story: Story) -> Bool {
   }
 
   story.journeys.all(journey => routes.can_arrive(journey, story.family))
+}
+
+spec fn Station.repeats(self, other: Station, shift: Int) -> Bool {
+  @name == other.name and match (@closure, other.closure) {
+    (some(ours), some(theirs)) => {
+      ours.successor == theirs.successor and ours.month == theirs.month + shift
+    }
+    (none, none) => true
+    else => false
+  }
+}
+
+// It has the same lines, stops, memories, carriers and closures, each this many months later.
+pub spec fn Story.repeats(self, other: Story, shift: Int) -> Bool {
+  @sneeze == other.sneeze
+    and @blessing == other.blessing
+    and @journeys.size == other.journeys.size
+    and (every i in 0..@journeys.size { @journeys[i].repeats(other.journeys[i], shift) })
+    and every place, station in other.stations {
+      @stations.get(place) is some(ours) and ours.repeats(station, shift)
+    }
+}
+
+// Puts the wedding in this month. The past moves by whole years, so each memory keeps its season.
+pub fn Story.redated(self, wedding: Month) -> Story {
+  claim result.family.wedding == wedding and result.repeats(self, @family.shift_for(wedding))
+  claim if @is_sound() { result.is_sound() }
+
+  shift = @family.shift_for(wedding)
+  var stations = copy @stations
+  for _, edit station in stations {
+    if edit station.closure is some(closure) { closure.month += shift }
+  }
+
+  journeys = @journeys.map(journey => journey.shifted(shift))
+  Story { ..self, family: @family.redated(wedding), journeys, stations }
 }
 
 // Fills in the names in a scene's or a carrier's words.
