@@ -18,20 +18,24 @@ const plain_style = Style { face: :sans, size: 17, colour: ink }
 
 pub const banner_height = 210
 
+// This leaves room beside it for the longest map number.
+const subtitle_width = 2200
+
 // `top` is the top of the sheet.
 pub fn banner(story: Story, seed: u64, top: Int) -> Html {
   var title =
     Block.of("All Lines to the Sneeze", Style { face: :bold, size: 84, colour: svg.paper })
-  couple = story.tell("[bride] {story.family.surname} and [groom] {story.family.groom_surname}")
-  title.add_row(
-    "How every speck got to the wedding of {couple}, {date(story.family.wedding)}",
-    Style { face: :italic, size: 32, colour: "#e9c979" },
-  )
-
-  var issuer = Block.of(unicode.upper(story.town), Style { ..plate_style, size: 44 })
+  var issuer = town_heading(story.town, -2 * left - title.width - gutter)
   issuer.add_row("CORPORATION TRANSPORT", Style { ..plate_style, size: 20, tracking: 260 })
   issuer.add_space(8)
   issuer.add_row("Map No. {seed}", Style { face: :italic, size: 24, colour: "#e9c979" })
+
+  family = story.family
+  couple =
+    "{family.called(:bride)} {family.surname} and {family.called(:groom)} {family.groom_surname}"
+  subtitle = "How every speck got to the wedding of {couple}, {date(family.wedding)}"
+  subtitle_style = Style { face: :italic, size: 32, colour: "#e9c979" }
+  title.add_row(subtitle, subtitle_style.fitting(subtitle, subtitle_width))
 
   edge = ground.half_width + ground.margin
   var parts: List<Html> = [svg.rectangle(Point { x: -edge, y: top }, 2 * edge, banner_height, ink)]
@@ -44,6 +48,14 @@ pub fn banner(story: Story, seed: u64, top: Int) -> Html {
   parts.push(svg.block(title, Point { x: left, y: top + 30 }, :left))
   parts.push(svg.block(issuer, Point { x: -left, y: top + 48 }, :right))
   svg.group("banner", parts)
+}
+
+fn town_heading(town: Str, max_width: Int) -> Block {
+  capitals = unicode.upper(town)
+
+  // Spaced letters aren't squeezed to fit, so they'd collide if they were wider than was guessed.
+  tracking = if lettering.is_estimated(capitals) { 0 } else { plate_style.tracking }
+  Block.of(capitals, Style { ..plate_style, size: 44, tracking }.fitting(capitals, max_width))
 }
 
 // Something that's been drawn, and how far down the sheet it goes.

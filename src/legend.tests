@@ -19,3 +19,9 @@ test "the banner gives the seed, so that the map can be drawn again" {
   var rng = random.new(1)
   expect banner(story.invent(edit rng), 4321, 0).text().contains(">Map No. 4321<")
 }
+
+test "a long town is set smaller, and only Latin letters are spaced out" {
+  expect town_heading("King’s Lynn", 1600).rows[0].style == Style { ..plate_style, size: 44 }
+  expect town_heading("Москва", 1600).rows[0].style.tracking == 0
+  expect 1500 < town_heading(each("W", "町", "ß").repeat(40), 1600).width <= 1600
+}

@@ -35,7 +35,8 @@ const italic_widths: [Int; 95] = [
 fn Face.grapheme_width(self, grapheme: Str) -> Int {
   base = if grapheme.size == 1 { grapheme[0] } else { look_alike(grapheme) }
   if base < ' ' or base > '~' {
-    return if grapheme == "—" or unicode.display_width(grapheme) > 1 { 1000 } else { 580 }
+    if grapheme == "—" or unicode.display_width(grapheme) > 1 { return 1000 }
+    return if self == :bold and grapheme.chars.any(unicode.is_upper) { 780 } else { 580 }
   }
 
   index = Int(base - ' ')
@@ -56,6 +57,11 @@ fn look_alike(grapheme: Str) -> u8 {
   }
 }
 
+// Whether any of its widths is only a guess.
+pub fn is_estimated(text: Str) -> Bool {
+  unicode.graphemes(text).any(grapheme => look_alike(grapheme) is not ' '..='~')
+}
+
 // `tracking` is extra room after each letter, in thousandths of the size.
 pub data Style {
   face: Face,
@@ -73,6 +79,13 @@ fn Style.exact_width(self, text: Str) -> Int {
 }
 
 pub fn Style.width(self, text: Str) -> Int { @exact_width(text).ceil_div(1000) }
+
+// This style, made smaller if the text wouldn't otherwise fit in one row.
+pub fn Style.fitting(self, text: Str, max_width: Int) -> Style {
+  var style = copy self
+  while style.width(text) > max_width { style.size -= 1 }
+  style
+}
 
 // The height of a row, which has room for accents and descenders.
 pub fn Style.height(self) -> Int { (@size * 118).ceil_div(100) }

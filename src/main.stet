@@ -12,13 +12,18 @@ import ./vow
 data Options {
   seed: u64?,      // which town to invent (a new one each time, if this is left out)
   vow: Text?,      // the vow, as far as she gets ([bride] and [groom] become names)
+  town: Text?,     // a real town's name, of up to 40 characters
   wedding: Text?,  // the month of a real wedding, from 1950-01 to 2099-12
   out: cli.File?,  // save to this file, in place of printing
   text: Bool,      // tell the story as plain text, in place of the map
 }
 
 Options is cli.Cli {
-  seed as "-s --seed", vow as "--vow WORDS", wedding as "--wedding YYYY-MM", out as "-o --out FILE"
+  seed as "-s --seed",
+  vow as "--vow WORDS",
+  town as "--town NAME",
+  wedding as "--wedding YYYY-MM",
+  out as "-o --out FILE"
 }
 
 // A seed that's chosen for the user is short enough to copy from the map.
@@ -38,7 +43,7 @@ fn main() -> u8 {
     }
   }
 
-  given = particulars.parse(options.wedding) catch e {
+  given = particulars.parse(options.town, options.wedding) catch e {
     return cli.report(cli.invalid("sneeze", e.message))
   }
 

@@ -77,3 +77,14 @@ test "map 12's past moves by 29 years for September 2027, and by 28 for February
     expect_refused("--wedding", "2027-13")
   })
 }
+
+test "a town is in the poster's title and banner, and nothing else changes" with scenarios {
+  set_time_limit(120s)
+  with_tool(() => {
+    usual = run_command("--seed 7").stdout.lines()
+    named = run_command("--seed 7 --town 'Ely & <co>'").stdout.lines()
+    [title, heading] = named.filter(line => not usual.has(line)) else panic("two rows differ")
+    expect title.contains(": Ely &amp; &lt;co&gt;<") and heading.contains(">ELY &amp; &lt;CO&gt;<")
+    expect_refused("--town", "42")
+  })
+}

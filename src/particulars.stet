@@ -1,20 +1,48 @@
 // What's been given of a real wedding, to go in place of what was invented.
+import system
+import unicode
 import ./calendar { Month, month_of }
 import ./story { Story, is_consistent }
 
-pub data Particulars { wedding: Month? = none }
+pub data Particulars { town: Text? = none, wedding: Month? = none }
 
 pub type Refusal { pub message: LogLine }
 
+const longest_town = 40
+
 // Takes the options as they were typed.
-pub fn parse(wedding: Str?) -> Particulars {
+pub fn parse(town: Str?, wedding: Str?) -> Particulars {
   var given = Particulars {}
+  if town is some(typed) { given.town = tidied(typed, "--town", longest_town) }
   if wedding is some(typed) {
     given.wedding = parse_month(typed)
       else fail Refusal { message: "--wedding has to be YYYY-MM, from 1950-01 to 2099-12" }
   }
 
   given
+}
+
+fn tidied(typed: Str, option: LogLine, longest: Int) -> Text {
+  bytes = system.raw_name_bytes(typed)
+  text = bytes.utf8() else fail Refusal { message: "{option} isn't UTF-8" }
+  if text.chars.any(is_control) { fail Refusal { message: "{option} has a control character" } }
+
+  name = unicode.words(text).join(" ").replace("'", "’")
+  if not name.chars.any(is_visible_letter) { fail Refusal { message: "{option} has no letter" } }
+  if name.char_count() > longest {
+    fail Refusal { message: "{option} has more than {longest} characters" }
+  }
+
+  name
+}
+
+// The codes that set a direction count, since one could turn round the words after the name.
+fn is_control(char: Char) -> Bool {
+  unicode.category(char) is :control or Int(char) is 0x202a..=0x202e | 0x2066..=0x2069
+}
+
+fn is_visible_letter(char: Char) -> Bool {
+  unicode.is_letter(char) and not unicode.is_default_ignorable(char)
 }
 
 fn parse_month(typed: Str) -> Month? {
@@ -31,7 +59,8 @@ pub fn Particulars.retell(self, invented: Story) -> Story {
   claim if invented.is_sound() { result.is_sound() }
   claim result.family.wedding == (@wedding else invented.family.wedding)
 
-  tale = invented.redated(@wedding else invented.family.wedding)
+  var tale = invented.redated(@wedding else invented.family.wedding)
+  if @town is some(town) { tale.town = town }
   if not is_consistent(tale) { panic("the retold story contradicts itself") }
   tale
 }

@@ -39,3 +39,28 @@ test "a date changes nothing but the years, and all by as much" (seed: u32, wedd
   expect after.lines()[0].ends_with(", {date(wedding)} (Map No. 0)")
   expect after.lines()[1..].join("\n") == years_later(before.lines()[1..].join("\n"), years)
 }
+
+fn town(typed: Str) -> Text? { parse(typed, none).town }
+
+test "spaces and apostrophes are tidied, and the rest is kept as typed" {
+  expect town("  King's   Lynn\u{a0}") == "King’s Lynn"
+  kept = each("[bride] & <co>|=", "東京", "e\u{301}\u{200c}x", "ash 2")
+  expect town(kept) == kept
+}
+
+test "a town's limit is in code points, once it's tidied" {
+  expect town("  {"é'".repeat(20)}  ") == "é’".repeat(20)
+  expect town("{"e\u{301}".repeat(20)}e") fails Refusal { .. }
+}
+
+test "a town needs a letter, and can't have a control character or a stray byte" {
+  expect town(each("", "  ", "12 ’ ♥", "\u{3164}")) fails Refusal { .. }
+  expect town(each("a\tb", "a\n", "a\u{7f}", "a\u{85}", "a\u{202e}")) fails Refusal { .. }
+  expect town(system.decode_file_name([0x5a, 0x6f, 0xeb])) fails Refusal { .. }
+}
+
+test "a town changes nothing but its own name" (seed: u32) {
+  invented = story_of(seed)
+  expect Particulars { town: "Ely" }.retell(invented).text(0)
+    == invented.text(0).replace(invented.town, "Ely")
+}
