@@ -147,7 +147,8 @@ fn terminus(chart: Chart) -> Html {
     Block.of("GRAND TERMINUS", Style { face: :bold, size: 11, colour: "#e9c979", tracking: 160 })
   words.add_row("Ah", Style { face: :bold, size: 84, colour: paper })
   words.add_space(-12)
-  words.add_wrapped(chart.story.sneeze, Style { ..memory_style, size: 16, colour: paper }, 150)
+  sneeze = chart.story.tell(chart.story.sneeze)
+  words.add_wrapped(sneeze, Style { ..memory_style, size: 16, colour: paper }, 150)
   radius = ground.terminus_radius
   svg.group("terminus", [
     svg.ring(origin, radius, 6, ink),

@@ -20,6 +20,9 @@ pub table Role | age: Int | names: Str {
   dog          | 10       | "Biscuit|Admiral|Pickle|Bosun|Crumpet|Gravy"
 }
 
+pub const bride_surnames = "Ashby|Larkin|Pennywell|Marsh|Quill|Harkness|Nightingale|Rowntree"
+pub const groom_surnames = "Bellamy|Cole|Dunmore|Fairley|Gosling|Tranter|Vance|Whitlock"
+
 pub data Life { name: Text, born: Month, died: Month? = none }
 
 // One for each Role, in order.
@@ -83,8 +86,8 @@ pub fn invent(edit rng: Rng) -> Family {
 
   Family {
     lives,
-    surname: one_of(edit rng, "Ashby|Larkin|Pennywell|Marsh|Quill|Harkness|Nightingale|Rowntree"),
-    groom_surname: one_of(edit rng, "Bellamy|Cole|Dunmore|Fairley|Gosling|Tranter|Vance|Whitlock"),
+    surname: one_of(edit rng, bride_surnames),
+    groom_surname: one_of(edit rng, groom_surnames),
     met: quarrel - rng.between(5, 10),
     quarrel,
     sailed,
@@ -126,6 +129,22 @@ pub fn Family.redated(self, wedding: Month) -> Family {
     adopted: @adopted + shift,
     proposal: @proposal + shift,
     wedding,
+  }
+}
+
+// One for each Role, in order, and then the bride's surname and the groom's.
+pub fn Family.names(self) -> List<Text> {
+  @lives.map(life => life.name) + [@surname, @groom_surname]
+}
+
+pub fn Family.renamed(self, names: [Text]) -> Family {
+  require names.size == Role.all.size + 2
+
+  Family {
+    ..self,
+    lives: List.filled_by(@lives.size, i => Life { ..@lives[i], name: names[i] }),
+    surname: names[Role.all.size],
+    groom_surname: names[Role.all.size + 1],
   }
 }
 

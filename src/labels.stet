@@ -34,7 +34,7 @@ pub fn label(story: Story, site: Site) -> Label {
     :bless_you => {
       var block = Block.new()
       name = add_name(edit block, "Bless You", name_style)
-      block.add_wrapped(story.blessing, memory_style, label_width)
+      block.add_wrapped(story.tell(story.blessing), memory_style, label_width)
       Label { block, name }
     }
   }

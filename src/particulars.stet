@@ -2,9 +2,10 @@
 import system
 import unicode
 import ./calendar { Month, month_of }
+import ./naming { Part }
 import ./story { Story, is_consistent }
 
-pub data Particulars { town: Text? = none, wedding: Month? = none }
+pub data Particulars { names: Map<Part, Text> = Map(), town: Text? = none, wedding: Month? = none }
 
 pub type Refusal { pub message: LogLine }
 
@@ -60,6 +61,7 @@ pub fn Particulars.retell(self, invented: Story) -> Story {
   claim result.family.wedding == (@wedding else invented.family.wedding)
 
   var tale = invented.redated(@wedding else invented.family.wedding)
+  tale.family = tale.family.renamed(naming.settle(tale.family.names(), @names))
   if @town is some(town) { tale.town = town }
   if not is_consistent(tale) { panic("the retold story contradicts itself") }
   tale

@@ -1,5 +1,6 @@
 import random
 import ./calendar { date }
+import ./vow
 
 fn story_of(seed: u32) -> Story {
   var rng = random.new(seed)
@@ -63,4 +64,20 @@ test "a town changes nothing but its own name" (seed: u32) {
   invented = story_of(seed)
   expect Particulars { town: "Ely" }.retell(invented).text(0)
     == invented.text(0).replace(invented.town, "Ely")
+}
+
+test "a name replaces the invented one everywhere, and changes nothing else" (
+  seed: u32,
+  part: Part,
+) {
+  invented = story_of(seed)
+  name = "[groom] [bride] [, Jr. | & <"
+  tale = Particulars { names: Map.of_pairs([(part, name)]) }.retell(invented)
+  phrases = vow.phrases("I, [bride], take you, [groom], always") else panic("it has words")
+  before = invented.text(0) + vow.listing(vow.spoken(phrases, invented.family))
+  after = tale.text(0) + vow.listing(vow.spoken(phrases, tale.family))
+
+  replaced = invented.family.names()[Int(part)]
+  expect after.replace(name, replaced) == before
+  expect not after.replace("’", " ").split_in(ascii_set(" ,.\n")).has(replaced)
 }

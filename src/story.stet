@@ -16,8 +16,8 @@ pub data Story {
   family: Family,
   journeys: List<Journey>,  // In the order that `routes.find` gives.
   stations: Map<Place, Station>,
-  sneeze: Text,    // The memory at Ah.
-  blessing: Text,  // The memory at Bless You.
+  sneeze: Text,    // The memory at Ah, with its tags.
+  blessing: Text,  // The memory at Bless You, with its tags.
 }
 
 const sneezes = "[bride] breathed in, and went on breathing in.|[bride] stopped, and looked a long way up.|Everything that had ever happened to [bride] arrived at once."
@@ -76,8 +76,8 @@ pub fn invent(edit rng: Rng) -> Story {
   story = Story {
     town: town_name(edit rng),
     stations: name_stations(edit rng, journeys, household.wedding),
-    sneeze: wording.fill(one_of(edit rng, sneezes), household),
-    blessing: wording.fill(blessings[rng.below(blessings.size)], household),
+    sneeze: one_of(edit rng, sneezes),
+    blessing: blessings[rng.below(blessings.size)],
     family: household,
     journeys,
   }
@@ -227,7 +227,7 @@ pub fn Story.text(self, seed: u64) -> Text {
     text.add("  Ah\n    {@tell(journey.carrier().arrival)}\n")
   }
 
-  text.add("\nAh\n  {@sneeze}\nBless You\n  {@blessing}\n")
+  text.add("\nAh\n  {@tell(@sneeze)}\nBless You\n  {@tell(@blessing)}\n")
   for history in @family.histories() { text.add("\n{history.title}\n  {history.text}\n") }
   text
 }

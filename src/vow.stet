@@ -17,10 +17,12 @@ pub fn usual(edit rng: Rng) -> Phrases {
   phrases(usual_vows[rng.below(usual_vows.size)]) else panic("a built-in vow has words")
 }
 
-// Puts in the couple's names. Any other brackets are the user's own, and are left alone.
+// Puts in the couple's names. Any other brackets are the user's own, and are left alone, even in a
+// name.
 pub fn spoken(phrases: Phrases, family: Family) -> Phrases {
   phrases.map(phrase => {
-    phrase.replace("[bride]", family.called(:bride)).replace("[groom]", family.called(:groom))
+    parts = phrase.split_text("[bride]").map(part => part.replace("[groom]", family.called(:groom)))
+    parts.join(family.called(:bride))
   })
 }
 
