@@ -93,19 +93,20 @@ pub fn Style.height(self) -> Int { (@size * 118).ceil_div(100) }
 // How far the baseline is below the top of a row.
 pub fn Style.ascent(self) -> Int { @size * 93 / 100 }
 
-// Breaks text at its spaces, and inside any word that's too wide for a row of its own.
-pub fn Style.wrap(self, text: Str, max_width: Int) -> List<Text> {
+// Breaks text at its spaces, and inside any word that's too wide for a row of its own. A short word
+// from one of `names` is never broken, so its row may be too wide.
+pub fn Style.wrap(self, text: Str, max_width: Int, names: [Text] = []) -> List<Text> {
   var rows = List<Text>()
   for row in wrapping.at_spaces(text, F64(max_width * 1000), word => F64(@exact_width(word))) {
     var piece = "", width = 0
-    for grapheme in unicode.graphemes(row) {
-      extra = @exact_width(grapheme)
+    for run in @unbroken_runs(row, max_width, names) {
+      extra = @exact_width(run)
       if width + extra > max_width * 1000 and not piece.is_empty() {
         rows.push(replace(edit piece, ""))
         width = 0
       }
 
-      piece.add(grapheme)
+      piece.add(run)
       width += extra
     }
 
@@ -115,12 +116,59 @@ pub fn Style.wrap(self, text: Str, max_width: Int) -> List<Text> {
   rows
 }
 
+// Cuts a row that's too wide wherever it may be broken. A name needn't have spaces around it, as a
+// vow in Chinese has none.
+fn Style.unbroken_runs(self, row: Str, max_width: Int, names: [Text]) -> List<Text> {
+  if @width(row) <= max_width { return [row] }
+
+  words = @whole_words(names, max_width)
+  var runs = List<Text>(), start = 0, at = 0, held_until = 0
+  for grapheme in unicode.graphemes(row) {
+    for word in words.filter(word => row[at..].starts_with(word)) {
+      end = past_ending(row, at + word.size)
+
+      // Matches can overlap without end, as those of "LULU" do in "LULULULU".
+      if at == start or @width(row[start..end]) <= max_width { held_until = max(held_until, end) }
+    }
+
+    at += grapheme.size
+    if at >= held_until {
+      runs.push(row[start..at])
+      start = at
+    }
+  }
+
+  runs
+}
+
+// In characters.
+const longest_whole_word = 15
+
+// The names' words, and their parts between hyphens, that are short or will fit in a row.
+fn Style.whole_words(self, names: [Text], max_width: Int) -> List<Text> {
+  words = names.flat_map(name => name.split(' ').map(word => "{word}"))
+  parts = words.flat_map(word => word.split('-').map(part => "{part}"))
+  (words + parts).filter(word => {
+    not word.is_empty()
+      and (word.char_count() <= longest_whole_word or @width("{word}’s—") <= max_width)
+  })
+}
+
+// Skips the ’s and one mark of punctuation that may end a word, so that neither starts a row.
+fn past_ending(row: Str, at: Int) -> Int {
+  rest = row[at..].trim_prefix("’s")
+  mark = unicode.first_graphemes(rest, 1)
+  row.size
+    - rest.size
+    + if mark.chars.all(unicode.is_punctuation_or_symbol) { mark.size } else { 0 }
+}
+
 // Like `wrap`, with as many rows, but as narrow as they can be, so that no word is left on its own.
-fn Style.wrap_evenly(self, text: Str, max_width: Int) -> List<Text> {
-  var rows = @wrap(text, max_width), too_narrow = max_width / 2, enough = max_width
+fn Style.wrap_evenly(self, text: Str, max_width: Int, names: [Text] = []) -> List<Text> {
+  var rows = @wrap(text, max_width, names), too_narrow = max_width / 2, enough = max_width
   while rows.size > 1 and enough - too_narrow > 4 {
     width = (too_narrow + enough) / 2
-    narrower = @wrap(text, width)
+    narrower = @wrap(text, width, names)
     if narrower.size == rows.size and narrower.join(" ") == rows.join(" ") {
       rows = narrower
       enough = width
@@ -157,8 +205,8 @@ pub fn Block.add_row(edit self, text: Str, style: Style) {
   @height += style.height()
 }
 
-pub fn Block.add_wrapped(edit self, text: Str, style: Style, max_width: Int) {
-  for row in style.wrap_evenly(text, max_width) { @add_row(row, style) }
+pub fn Block.add_wrapped(edit self, text: Str, style: Style, max_width: Int, names: [Text] = []) {
+  for row in style.wrap_evenly(text, max_width, names) { @add_row(row, style) }
 }
 
 pub fn Block.add_space(edit self, height: Int) { @height += height }

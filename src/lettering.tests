@@ -27,3 +27,25 @@ test "a block is big enough for its rows" {
     expect block.rows[i].top >= block.rows[i - 1].top + plain.height()
   }
 }
+
+expect plain.wrap("to Wilhelmina’s, then", 30, ["Mary Wilhelmina"])
+  == ["to", "Wilhelmina’s,", "then"]
+
+expect plain.wrap("Abercrombie-Wolstenholme", 90, ["Abercrombie-Wolstenholme"])
+  == ["Abercrombie-", "Wolstenholme"]
+
+expect plain.wrap("我也愛子龍", 40, ["愛子", "子龍"]) == ["我也", "愛子龍"]
+
+test "a name's word is whole up to 15 characters, and is broken to fit beyond that" {
+  (short, long) = ("W".repeat(15), "W".repeat(16))
+  expect plain.wrap(short, 50, [short]) == [short]
+  expect plain.wrap(long, 50, [long]).all(row => plain.width(row) <= 50)
+  expect plain.wrap(short.repeat(3), 50, [short]) == [short, short, short]
+}
+
+test "a name is whole wherever it falls in text with no spaces" (before: u8, after: u8, extra: u8) {
+  text = "{"誓".repeat(Int(before))}山田花子{"誓".repeat(Int(after))}"
+  rows = plain.wrap_evenly(text, 11 + Int(extra), ["山田花子"])
+  expect rows.join("") == text and rows.any(row => row.contains("山田花子"))
+  expect rows.all(row => plain.width(row) <= 11 + Int(extra) or row == "山田花子")
+}
