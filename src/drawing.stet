@@ -142,17 +142,44 @@ pub fn stop_marker(at: Point, radius: Int, colour: Str, is_closed: Bool) -> Html
   "{ring}{svg.stroke(cross, "#c2261d", 4)}"
 }
 
+// The dark disc inside Ah's ring.
+const terminus_face = ground.terminus_radius - 11
+
 fn terminus(chart: Chart) -> Html {
+  words = terminus_words(chart.story.tell(chart.story.sneeze), chart.story.family.names())
+  svg.group("terminus", [
+    svg.ring(origin, ground.terminus_radius, 6, ink),
+    svg.circle(origin, terminus_face, ink),
+    svg.block(words, Point { x: 0, y: -words.height / 2 }, :centre),
+  ])
+}
+
+// A memory with a long name is set wider, and then smaller, until it fits.
+fn terminus_words(sneeze: Str, names: [Text]) -> Block {
+  for size in reverse 1..=16 {
+    for width in 150..=210 by 10 {
+      words = terminus_block(sneeze, names, size, width)
+      if is_within(words, terminus_face) { return words }
+    }
+  }
+
+  panic("a name is short enough to fit in Ah")
+}
+
+fn terminus_block(sneeze: Str, names: [Text], size: Int, width: Int) -> Block {
   var words =
     Block.of("GRAND TERMINUS", Style { face: :bold, size: 11, colour: "#e9c979", tracking: 160 })
   words.add_row("Ah", Style { face: :bold, size: 84, colour: paper })
   words.add_space(-12)
-  sneeze = chart.story.tell(chart.story.sneeze)
-  words.add_wrapped(sneeze, Style { ..memory_style, size: 16, colour: paper }, 150)
-  radius = ground.terminus_radius
-  svg.group("terminus", [
-    svg.ring(origin, radius, 6, ink),
-    svg.circle(origin, radius - 11, ink),
-    svg.block(words, Point { x: 0, y: -words.height / 2 }, :centre),
-  ])
+  words.add_wrapped(sneeze, Style { ..memory_style, size, colour: paper }, width, names)
+  words
+}
+
+// Whether the block is clear of the edge of a circle that it's centred in.
+fn is_within(block: Block, radius: Int) -> Bool {
+  block.rows.all(row => {
+    top = row.top - block.height / 2
+    corner = Point { x: row.width.ceil_div(2), y: max(-top, top + row.style.height()) }
+    corner.distance(origin) < radius - 1
+  })
 }

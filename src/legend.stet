@@ -74,11 +74,13 @@ pub fn panels(story: Story, top: Int) -> Panel {
   })
 
   lower = bottom_of(strips) + 50
+  names = story.family.names()
   var notes = List<Panel>()
   for column, history in story.family.histories() {
-    var block = Block.of(history.title, name_style)
+    var block = Block.new()
+    block.add_wrapped(history.title, name_style, width, names)
     block.add_space(6)
-    block.add_wrapped(history.text, Style { ..memory_style, size: 20 }, width)
+    block.add_wrapped(history.text, Style { ..memory_style, size: 20 }, width, names)
     corner = Point { x: left + column * (width + gutter), y: lower + 56 }
     notes.push(Panel { drawn: svg.block(block, corner, :left), bottom: corner.y + block.height })
   }
@@ -109,6 +111,7 @@ fn strip(story: Story, journey: Journey, corner: Point, width: Int) -> Panel {
   colour = journey.speck.colour
   title = Block.of("{journey.speck.title} Line", Style { face: :bold, size: 28, colour })
   var parts: List<Html> = [svg.block(title, corner, :left)]
+  (names, text_width) = (story.family.names(), width - 42)
   first = corner.moved(14, 62)
   var at = first
   for stop in journey.stops {
@@ -119,18 +122,20 @@ fn strip(story: Story, journey: Journey, corner: Point, width: Int) -> Panel {
     )
 
     var words = Block.of(station.name, Style { ..name_style, size: 19 })
-    words.add_row(story.tell(stop.scene.to.ride), Style { ..plain_style, size: 16, colour })
+    ride = story.tell(stop.scene.to.ride)
+    words.add_wrapped(ride, Style { ..plain_style, size: 16, colour }, text_width, names)
     parts.push(svg.block(words, at.moved(28, -11), :left))
     when = Block.of(date(stop.month), Style { ..plain_style, size: 15, colour: faded })
     parts.push(svg.block(when, Point { x: corner.x + width - 70, y: at.y - 8 }, :right))
-    at = at.moved(0, 52)
+    at = at.moved(0, words.height + 10)
   }
 
   var arrival = Block.of("Ah", Style { ..name_style, size: 19 })
   arrival.add_wrapped(
     story.tell(journey.carrier().arrival),
     Style { ..memory_style, size: 20 },
-    width - 42,
+    text_width,
+    names,
   )
   parts.extend([svg.circle(at, 14, ink), svg.block(arrival, at.moved(28, -11), :left)])
   line = svg.stroke(svg.rounded([first, at], 0), colour, 8)

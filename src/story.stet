@@ -20,7 +20,7 @@ pub data Story {
   blessing: Text,  // The memory at Bless You, with its tags.
 }
 
-const sneezes = "[bride] breathed in, and went on breathing in.|[bride] stopped, and looked a long way up.|Everything that had ever happened to [bride] arrived at once."
+pub const sneezes = "[bride] breathed in, and went on breathing in.|[bride] stopped, and looked a long way up.|Everything that had ever happened to [bride] arrived at once."
 
 const blessings: List<Text> = [
   "[groom] said it before the vicar could, and has been counting it as part of the vow ever since.",
