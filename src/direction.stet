@@ -22,8 +22,8 @@ pub fn of_letters(text: Str) -> Direction? {
   only
 }
 
-// The way that most of its words go. A tie goes to the right, since the couple's names are always
-// in Latin letters.
+// The way that most of its words go. A tie goes to the right, since [bride] and [groom] are in
+// Latin letters whatever the vow's language.
 pub fn of_most_words(text: Str) -> Direction {
   words = unicode.words(text).filter(word => word.chars.any(unicode.is_letter))
   from_right = words.count(word => has_letter(word, :from_right))

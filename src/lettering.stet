@@ -209,6 +209,16 @@ pub fn Block.add_wrapped(edit self, text: Str, style: Style, max_width: Int, nam
   for row in style.wrap_evenly(text, max_width, names) { @add_row(row, style) }
 }
 
+// Like `add_wrapped`, but smaller if a name would otherwise make a row too wide.
+pub fn Block.add_within(edit self, text: Str, style: Style, max_width: Int, names: [Text]) {
+  var smaller = copy style
+  while smaller.wrap(text, max_width, names).any(row => smaller.width(row) > max_width) {
+    smaller.size -= 1
+  }
+
+  @add_wrapped(text, smaller, max_width, names)
+}
+
 pub fn Block.add_space(edit self, height: Int) { @height += height }
 
 // How far a plate goes beyond its text, on each side.

@@ -62,11 +62,11 @@ fn compose(seed: u64, supplied: vow.Phrases?, given: Particulars, as_text: Bool)
   // The town is drawn from the seed first, so that it's the same whatever else is given.
   var rng = random.new(seed)
   town = chart.invent(edit rng)
-  tale = given.retell(town.story)
-  phrases = vow.spoken(supplied else vow.usual(edit rng), tale.family)
+  phrases = supplied else vow.usual(edit rng)
   if as_text {
-    tale.text(seed) + vow.listing(phrases)
+    tale = given.retell(town.story)
+    tale.text(seed) + vow.listing(vow.spoken(phrases, tale.family))
   } else {
-    poster.render(town.retold(given), phrases, seed)
+    poster.render(town, given, phrases, seed)
   }
 }

@@ -1,15 +1,24 @@
 // Puts the map on a sheet, as a whole SVG file.
 import markup
 import ./chart { Chart }
+import ./direction
 import ./drawing
 import ./ground { margin }
 import ./legend
+import ./particulars { Particulars }
 import ./svg
 import ./vow { Phrases }
 import ./zones
 
-pub fn render(chart: Chart, phrases: Phrases, seed: u64) -> Text {
-  plan = zones.plan(phrases)
+// `phrases` still have their tags, so that no name can turn the vow round.
+pub fn render(invented: Chart, given: Particulars, phrases: Phrases, seed: u64) -> Text {
+  chart = invented.retold(given)
+
+  // A wholly invented map keeps the rows that it was published with, even if they break a name.
+  people = if given == Particulars {} { List<Text>() } else { chart.story.family.names() }
+  usual_direction = direction.of_most_words(phrases.join(" "))
+  plan = zones.plan(vow.spoken(phrases, chart.story.family), usual_direction, people)
+
   (left, top) = (-ground.half_width - margin, -ground.half_height - 50 - legend.banner_height)
   panels = legend.panels(chart.story, ground.half_height + 50)
   (width, height) = (-2 * left, panels.bottom + margin - top)

@@ -1,5 +1,5 @@
 // The fare zones: one ring for each phrase of the vow, with the last phrase around Ah.
-import ./direction
+import ./direction { Direction }
 import ./ground
 import ./lettering { Block, Style }
 import ./vow { Phrases }
@@ -34,19 +34,24 @@ pub spec fn tighten_toward_ah(zones: [Zone]) -> Bool {
     and (zones.size == 1 or zones[0].depth() < zones[zones.size - 1].depth())
 }
 
-// Returns the zones from Ah outward.
-pub fn plan(phrases: Phrases) -> List<Zone> {
+// Returns the zones from Ah outward. A phrase runs in `usual_direction` unless its letters all go
+// one way. `people` are the names whose words mustn't be broken.
+pub fn plan(phrases: Phrases, usual_direction: Direction, people: [Text]) -> List<Zone> {
   claim result.size == phrases.size and tighten_toward_ah(result)
 
-  roomy = plan_with(phrases, :roomy)
+  roomy = plan_with(phrases, usual_direction, people, :roomy)
   is_too_deep = roomy[roomy.size - 1].outer > usual_depth * 5 / 4
-  if is_too_deep { plan_with(phrases, :compact) } else { roomy }
+  if is_too_deep { plan_with(phrases, usual_direction, people, :compact) } else { roomy }
 }
 
-fn plan_with(phrases: Phrases, setting: Setting) -> List<Zone> {
+fn plan_with(
+  phrases: Phrases,
+  usual_direction: Direction,
+  people: [Text],
+  setting: Setting,
+) -> List<Zone> {
   claim result.size == phrases.size and tighten_toward_ah(result)
 
-  usual_direction = direction.of_most_words(phrases.join(" "))
   var names = List<Block>(), distance = 0
   for index, phrase in phrases.reversed() {
     var name = Block.new()
@@ -59,7 +64,7 @@ fn plan_with(phrases: Phrases, setting: Setting) -> List<Zone> {
       direction: direction.of_letters(phrase) else usual_direction,
     }
 
-    name.add_wrapped(phrase, style, ground.aisle_width(distance))
+    name.add_within(phrase, style, ground.aisle_width(distance), people)
     distance += name.height
     names.push(name)
   }

@@ -1,10 +1,11 @@
 import ./geometry { Point }
+import ./long_names { longest, spell_out }
 
 test "the zones spell out the vow, tighten toward Ah, and keep their names in the aisle" (
   lengths: List<u8>,
 ) {
   phrases = Phrases.of(lengths.map(length => "W{"o w".repeat(Int(length) % 40)}")) else return
-  zones = plan(phrases)
+  zones = plan(phrases, :from_left, [])
   expect zones.size == phrases.size and zones[0].inner == 0
   expect zones[zones.size - 1].outer >= usual_depth
   for i, zone in zones {
@@ -27,6 +28,14 @@ test "the zones spell out the vow, tighten toward Ah, and keep their names in th
 expect tightening([500, 800, 500], 30) == [510, 820, 830]
 
 test "twenty phrases fit without enlarging the sheet much" {
-  zones = plan(List.filled(20, "for better,"))
+  zones = plan(List.filled(20, "for better,"), :from_left, [])
   expect zones[19].outer <= usual_depth * 11 / 10
+}
+
+test "a long name keeps its words whole, even at the narrow end of the aisle" {
+  name = each(longest)
+  phrase = each("{name}", "and {name}’s,", "私は{name}を夫とし")
+  written = plan([phrase], :from_left, [name])[0].name
+  expect written.width <= ground.aisle_width(0) and written.rows[1].style.size >= 12
+  expect spell_out(written.rows[1..].map(row => row.text), phrase, name)
 }
