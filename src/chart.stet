@@ -5,8 +5,8 @@ import ./clearance {
 }
 import ./geometry { Point, Shape }
 import ./ground
-import ./labels { Label, label }
-import ./layout { Layout, arrange }
+import ./labels { Label, label, memory_style }
+import ./layout { Layout, arrange, resume }
 import ./network { Network, are_unique, sketch }
 import ./particulars { Particulars }
 import ./river { Terrain }
@@ -20,7 +20,9 @@ pub type Chart {
   pub readonly labels: List<Label>,  // For each node.
   pub readonly layout: Layout,
   pub readonly river: List<Point>,
-  pub readonly scenery: List<Feature>,
+  pub readonly scenery: List<Feature>,  // The districts, and then the river's name and the limes.
+  pub readonly memory_size: Int = memory_style.size,
+  before_river: Rng,  // Gives the river the same valley and name, if it has to be laid again.
 }
   // Only a Chart can be drawn, so these hold of every map.
   claim @story.holds_together() and @story.has_pollen_and_dust() and are_five_lines(@story.journeys)
@@ -61,9 +63,38 @@ pub fn Chart.retold(self, given: Particulars) -> Chart {
   claim has_no_stray_name(result)
 
   tale = given.retell(@story)
-  chart = Chart { ..self, story: tale, labels: @network.nodes.map(node => label(tale, node.site)) }
-  check(chart)
-  chart
+  var rng = copy @before_river, size = memory_style.size
+  loop {
+    if @refitted(edit rng, tale, size) is some(chart) {
+      check(chart)
+      return chart
+    }
+
+    if size > smallest_memory { size -= 1 }
+  }
+}
+
+// The town is mended this many times, before its memories are set smaller.
+const refitting_rounds = 8
+
+// At this size, even the widest names take less room than invented ones do at full size.
+const smallest_memory = 8
+
+// Makes room for the labels of the retold story. What isn't in the way stays where it was.
+fn Chart.refitted(self, edit rng: Rng, tale: Story, memory_size: Int) -> Chart? {
+  proved require tale.is_sound() and @network.follows(tale.journeys)
+
+  labels = @network.nodes.map(node => label(tale, node.site, memory_size))
+  draft = resume(@network, labels, @layout)
+  districts = @scenery[..@scenery.size - 2]
+  for round in 0..refitting_rounds {
+    mended = draft.mended(edit rng, 3 * round) else continue
+    var again = copy @before_river
+    chart = furnish(edit again, tale, @network, labels, mended.finish(), districts) else continue
+    return Chart { ..chart, memory_size }
+  }
+
+  none
 }
 
 fn attempt(edit rng: Rng, story: Story) -> Chart? {
@@ -72,7 +103,6 @@ fn attempt(edit rng: Rng, story: Story) -> Chart? {
   network = sketch(edit rng, story.journeys)
   labels = network.nodes.map(node => label(story, node.site))
   draft = try arrange(edit rng, network, labels)
-  before_river = copy rng
   chart = try furnish(edit rng, story, network, labels, draft.finish())
   if names_are_beside_rings(chart) { return chart }
 
@@ -81,20 +111,22 @@ fn attempt(edit rng: Rng, story: Story) -> Chart? {
   var spare = copy rng
   for round in 0..mending_rounds {
     mended = draft.mended(edit spare, round) else continue
-    var again = copy before_river
+    var again = copy chart.before_river
     if furnish(edit again, story, network, labels, mended.finish()) is some(found) { return found }
   }
 
   none
 }
 
-// Adds the river and the scenery, or returns none if there's no room for them.
+// Adds the river and the scenery, or returns none if there's no room for them. It invents the
+// districts, unless they're given.
 fn furnish(
   edit rng: Rng,
   story: Story,
   network: Network,
   labels: [Label],
   layout: Layout,
+  districts: [Feature]? = none,
 ) -> Chart? {
   proved require story.is_sound()
   proved require are_unique(network.nodes) and network.follows(story.journeys)
@@ -105,12 +137,19 @@ fn furnish(
     landings: landings(network, layout),
   }
 
+  before_river = copy rng
   course = try river.course(edit rng, terrain)
-  features = try landscape(edit rng, network, layout, course)
-  Chart { story, network, labels, layout, river: course, scenery: features }
+  features = try landscape(edit rng, network, layout, course, districts)
+  Chart { story, network, labels, layout, river: course, scenery: features, before_river }
 }
 
-fn landscape(edit rng: Rng, network: Network, layout: Layout, course: [Point]) -> List<Feature>? {
+fn landscape(
+  edit rng: Rng,
+  network: Network,
+  layout: Layout,
+  course: [Point],
+  districts: [Feature]?,
+) -> List<Feature>? {
   var taken = station_names(layout) + obstacles(network, layout) + [ground.aisle]
   river_name = try scenery.river_name(edit rng, course, taken)
   taken.extend(river.reaches(course).map(reach => reach.grown(river.half_width)))
@@ -119,7 +158,12 @@ fn landscape(edit rng: Rng, network: Network, layout: Layout, course: [Point]) -
     network.nodes.find_where(node => node.site == :stop(:limes)) else panic("Pollen starts there")
   trees = try scenery.lime_trees(layout.spots[limes].at, taken)
   taken.push(trees.box)
-  scenery.districts(edit rng, taken) + [river_name, trees]
+  placed = match districts {
+    some(earlier) => try scenery.resettled(edit rng, earlier, taken)
+    none => scenery.districts(edit rng, taken)
+  }
+
+  placed + [river_name, trees]
 }
 
 // The aisle counts as one large name, since the vow is written in it.
@@ -171,7 +215,7 @@ fn names_are_beside_rings(chart: Chart) -> Bool {
 
 fn name_box(chart: Chart, node: Int) -> Shape {
   spot = chart.layout.spots[node]
-  chart.labels[node].name_box(spot.label, spot.is_east)
+  chart.labels[node].name_box(spot.label, spot.side.is_east)
 }
 
 fn rings(network: Network, layout: Layout) -> List<Ring> {

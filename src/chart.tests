@@ -1,6 +1,7 @@
 import random
 import ./clearance { Run }
 import ./geometry { origin }
+import ./long_names { everyone_called, longest }
 
 fn Chart.with_track(self, from: Point, to: Point) -> Chart {
   var changed = copy self
@@ -70,7 +71,28 @@ test "the last check refuses a name that's nearer to another ring, or to Ah's" {
     block = chart.labels[2].block
     corner = ring.centre.moved(ring.radius + 14, -13)
     stray.layout.spots[2].label = Shape.box(corner, block.width, block.height)
-    stray.layout.spots[2].is_east = true
+    stray.layout.spots[2].side = :east
     expect is_faithful(stray) and not names_are_beside_rings(stray)
   }
+}
+
+test "a town and a date move nothing" {
+  set_time_limit(120s)
+  var rng = random.new(21)
+  chart = invent(edit rng)
+  retold = chart.retold(Particulars { town: "Ely", wedding: 2099 * 12 })
+  expect retold.layout == chart.layout and retold.river == chart.river
+  expect retold.scenery == chart.scenery and retold.memory_size == chart.memory_size
+}
+
+fn Chart.scenery_names(self) -> List<Text> {
+  @scenery.flat_map(feature => feature.name.rows.map(row => row.text)).sorted()
+}
+
+test "room is made for the longest names, and the river and districts keep theirs" {
+  set_time_limit(120s)
+  var rng = random.new(1)
+  chart = invent(edit rng)
+  retold = chart.retold(everyone_called(longest[0]))
+  expect retold.labels != chart.labels and retold.scenery_names() == chart.scenery_names()
 }

@@ -129,8 +129,8 @@ fn station(chart: Chart, index: Int) -> Html {
   }
 
   box = spot.label
-  top = Point { x: if spot.is_east { box.x.low } else { box.x.high }, y: box.y.low }
-  words = svg.block(chart.labels[index].block, top, if spot.is_east { :left } else { :right })
+  top = Point { x: if spot.side.is_east { box.x.low } else { box.x.high }, y: box.y.low }
+  words = svg.block(chart.labels[index].block, top, if spot.side.is_east { :left } else { :right })
   svg.group("station", [marker, words])
 }
 

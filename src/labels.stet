@@ -27,20 +27,21 @@ pub fn Label.name_box(self, box: Shape, is_east: Bool) -> Shape {
   Shape.box(Point { x: left, y: box.y.low + @name.top }, @name.width, @name.height)
 }
 
-pub fn label(story: Story, site: Site) -> Label {
+// `size` is that of the memories, which their carriers shrink with.
+pub fn label(story: Story, site: Site, size: Int = memory_style.size) -> Label {
   match site {
-    :stop(place) => stop_label(story, place)
+    :stop(place) => stop_label(story, place, size)
     :terminus => Label { block: Block.new() }  // Its name is written inside it.
     :bless_you => {
       var block = Block.new()
       name = add_name(edit block, "Bless You", name_style)
-      block.add_wrapped(story.tell(story.blessing), memory_style, label_width)
+      add_told(edit block, story, story.blessing, Style { ..memory_style, size })
       Label { block, name }
     }
   }
 }
 
-fn stop_label(story: Story, place: Place) -> Label {
+fn stop_label(story: Story, place: Place, size: Int) -> Label {
   var block = Block.new()
   for journey in story.journeys {
     if journey.position_of(place) != 0 { continue }
@@ -66,12 +67,21 @@ fn stop_label(story: Story, place: Place) -> Label {
       if calls.size > 1 { "{date(stop.month)} · {speck.title}" } else { date(stop.month) }
     )
     block.add_row(when, Style { face: :bold, size: 12, colour: speck.colour, tracking: 80 })
-    block.add_wrapped(story.tell(stop.scene.memory), memory_style, label_width)
-    onward = Style { face: :bold, size: 14, colour: speck.colour }
-    block.add_wrapped("Onward {story.tell(stop.scene.to.ride)}", onward, label_width)
+    add_told(edit block, story, stop.scene.memory, Style { ..memory_style, size })
+    onward = Style {
+      face: :bold,
+      size: (14 * size).ceil_div(memory_style.size),
+      colour: speck.colour,
+    }
+
+    add_told(edit block, story, "Onward {stop.scene.to.ride}", onward)
   }
 
   Label { block, name }
+}
+
+fn add_told(edit block: Block, story: Story, template: Str, style: Style) {
+  block.add_wrapped(story.tell(template), style, label_width, story.family.names())
 }
 
 fn add_name(edit block: Block, name: Str, style: Style) -> Name {

@@ -1,4 +1,5 @@
 import random
+import ./long_names { longest, spell_out, story_with }
 import ./story
 
 test "a label has the name, any closure, and each line's memory and carrier" (seed: u32) {
@@ -34,4 +35,15 @@ test "a name is set against its station's side of the label" {
   box = Shape.box(Point { x: 100, y: 500 }, 200, 150)
   expect short.name_box(box, true) == Shape.box(Point { x: 100, y: 525 }, 80, 26)
   expect short.name_box(box, false) == Shape.box(Point { x: 220, y: 525 }, 80, 26)
+}
+
+test "a label has the whole of each long name, with no short word broken" (seed: u32) {
+  name = longest[Int(seed) % longest.size]
+  tale = story_with(seed, name)
+  for place, _ in tale.stations {
+    stops = tale.journeys.flat_map(line => line.stops.filter(stop => stop.scene.place == place))
+    memories = stops.sorted_by(stop => stop.month).map(stop => tale.tell(stop.scene.memory))
+    rows = label(tale, :stop(place)).block.rows.filter(row => row.style == memory_style)
+    expect spell_out(rows.map(row => row.text), memories.join(" "), name)
+  }
 }

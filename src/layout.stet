@@ -8,13 +8,13 @@ import ./labels { Label, name_style }
 import ./network { Link, Network, terminus }
 
 // Where a label is, from its station.
-table Side   | is_east: Bool {
-  east       | true
-  west       | false
-  south_east | true
-  south_west | false
-  north_east | true
-  north_west | false
+pub table Side | is_east: Bool {
+  east         | true
+  west         | false
+  south_east   | true
+  south_west   | false
+  north_east   | true
+  north_west   | false
 }
 
 // The name is at the top of a label, so one that's above its station has the name furthest from it.
@@ -27,7 +27,7 @@ fn Side.cost(self, label: Label) -> Int {
 }
 
 // Where a station and its label ended up.
-pub data Spot { at: Point, label: Shape, is_east: Bool }
+pub data Spot { at: Point, label: Shape, side: Side }
 
 // There's a spot for each node. `runs` are in the order of the links, and of travel along each.
 pub data Layout { spots: List<Spot>, runs: List<Run> }
@@ -51,7 +51,20 @@ pub fn arrange(edit rng: Rng, network: Network, labels: [Label]) -> Draft? {
   if draft.has_fault() { none } else { draft }
 }
 
-// Mending loosens the stations this near to a stray name's, and gives each this many moves.
+// Takes up a finished layout again, with labels that may no longer fit.
+pub fn resume(network: Network, labels: [Label], layout: Layout) -> Draft {
+  var draft = Draft.new(network, labels)
+  draft.at = layout.spots.map(spot => spot.at)
+  draft.sides = layout.spots.map(spot => spot.side)
+  for run in layout.runs.filter(run => run.from == run.stations.0) {
+    draft.slants_first[run.link] = run.from.x != run.to.x and run.from.y != run.to.y
+  }
+
+  for node in 0..network.nodes.size { draft.place(node) }
+  draft
+}
+
+// Mending loosens the stations this near to one with a fault, and gives each this many moves.
 const mending_reach = 300
 const mending_moves = 300
 
@@ -59,14 +72,15 @@ const mending_moves = 300
 const reach_per_round = 40
 const ugliness_per_round = 200
 
-// Arranges the town again around each stray name, and leaves the rest of it alone. Returns none if
-// that breaks a rule or spoils the map. Rounds count from 0, and a later one is likelier to work.
+// Arranges the town again around each stray name or crowded label, and leaves the rest of it alone.
+// Returns none if that breaks a rule or spoils the map. Rounds count from 0, and a later one is
+// likelier to work.
 pub fn Draft.mended(self, edit rng: Rng, round: Int) -> Draft? {
-  strays = @movable().filter(node => @straying(node) > 0)
-  reach = mending_reach + round * reach_per_round
-  loose = @movable().filter(node => strays.any(stray => @at[stray].distance(@at[node]) <= reach))
-
   var draft = Draft { ..self, minds_names: true }
+  faulty = @movable().filter(node => draft.faults(node) > 0)
+  reach = mending_reach + round * reach_per_round
+  loose = @movable().filter(node => faulty.any(other => @at[other].distance(@at[node]) <= reach))
+
   draft.anneal(edit rng, loose, mending_moves * loose.size)
   spoiled = @movable().sum(node => draft.ugliness(node) - @ugliness(node))
   if draft.has_fault() or spoiled > (round + 1) * ugliness_per_round { none } else { draft }
@@ -345,7 +359,7 @@ fn turn_cost(arriving: Point, leaving: Point) -> Int {
 pub fn Draft.finish(self) -> Layout {
   Layout {
     spots: List.filled_by(@at.size, node => {
-      Spot { at: @at[node], label: @label_box(node), is_east: @sides[node].is_east }
+      Spot { at: @at[node], label: @label_box(node), side: @sides[node] }
     }),
     runs: @pieces.filter_map(piece => if piece.kind is :run(run) { run } else { none }),
   }

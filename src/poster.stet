@@ -4,6 +4,7 @@ import ./chart { Chart }
 import ./direction
 import ./drawing
 import ./ground { margin }
+import ./labels { memory_style }
 import ./legend
 import ./particulars { Particulars }
 import ./svg
@@ -23,8 +24,9 @@ pub fn render(invented: Chart, given: Particulars, phrases: Phrases, seed: u64) 
   panels = legend.panels(chart.story, ground.half_height + 50)
   (width, height) = (-2 * left, panels.bottom + margin - top)
 
-  // The sheet grows by as much as a long vow has shrunk, so the vow is always at its full size.
-  scale = drawing.zone_scale(plan)
+  // The sheet grows by as much as a long vow or the memories have shrunk, so they're never shown
+  // below their full size.
+  scale = min(drawing.zone_scale(plan), F64(chart.memory_size) / F64(memory_style.size))
   (shown_width, shown_height) = ((F64(width) / scale).round(), (F64(height) / scale).round())
   sheet: Html = """
     <svg xmlns='http://www.w3.org/2000/svg' viewBox='{left} {top} {width} {height}' width='{shown_width}' height='{shown_height}'>

@@ -70,17 +70,32 @@ pub fn districts(edit rng: Rng, taken: [Shape]) -> List<Feature> {
     kinds: List<Glyph> = [:house, :house, :terrace, :terrace, :spire, :chimney, :tree, :tree]
     glyphs = rng.sample(kinds, rng.between(3, 5))
     (width, height) = (max(name.width, glyphs.size * glyph_width), glyph_height + name.height)
-
-    others = found.map(district => district.box)
-    boxes = List.filled_by(300, _ => anywhere(edit rng, width, height)).filter(box => {
-      is_in_town(box) and room_around(box, taken) >= elbow_room and room_around(box, others) > 160
-    })
-
-    best = boxes.max_by(box => min(room_around(box, taken), 90) * 6 + room_around(box, others))
-    if best is some(box) { found.push(Feature { glyphs, name, box }) }
+    boxes = List.filled_by(300, _ => anywhere(edit rng, width, height))
+    if roomiest(boxes, taken, found) is some(box) { found.push(Feature { glyphs, name, box }) }
   }
 
   found
+}
+
+// Moves any district that's now in the way. Returns none if there's nowhere for one to go.
+pub fn resettled(edit rng: Rng, earlier: [Feature], taken: [Shape]) -> List<Feature>? {
+  var found = earlier.filter(district => room_around(district.box, taken) >= elbow_room)
+  for district in earlier.filter(district => room_around(district.box, taken) < elbow_room) {
+    Shape { x, y, .. } = district.box
+    boxes = List.filled_by(3000, _ => anywhere(edit rng, x.high - x.low, y.high - y.low))
+    found.push(Feature { ..district, box: try roomiest(boxes, taken, found) })
+  }
+
+  found
+}
+
+fn roomiest(boxes: [Shape], taken: [Shape], neighbours: [Feature]) -> Shape? {
+  others = neighbours.map(district => district.box)
+  roomy = boxes.filter(box => {
+    is_in_town(box) and room_around(box, taken) >= elbow_room and room_around(box, others) > 160
+  })
+
+  roomy.max_by(box => min(room_around(box, taken), 90) * 6 + room_around(box, others))
 }
 
 fn anywhere(edit rng: Rng, width: Int, height: Int) -> Shape {
