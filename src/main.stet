@@ -9,18 +9,23 @@ import ./vow
 
 // Invents a town, and draws a transit map, as SVG, of how every speck in one wedding sneeze got
 // there.
+//
+// The roles for --name are bride, groom, bride-surname, groom-surname, father, mother, sister,
+// niece, aunt, nana, grandad, best-man, neighbour and dog.
 data Options {
-  seed: u64?,      // which town to invent (a new one each time, if this is left out)
-  vow: Text?,      // the vow, as far as she gets ([bride] and [groom] become names)
-  town: Text?,     // a real town's name, of up to 40 characters
-  wedding: Text?,  // the month of a real wedding, from 1950-01 to 2099-12
-  out: cli.File?,  // save to this file, in place of printing
-  text: Bool,      // tell the story as plain text, in place of the map
+  seed: u64?,         // which town to invent (a new one each time, if this is left out)
+  vow: Text?,         // the vow, as far as she gets ([bride] and [groom] become names)
+  names: List<Text>,  // a real name, of up to 30 characters
+  town: Text?,        // a real town's name, of up to 40 characters
+  wedding: Text?,     // the month of a real wedding, from 1950-01 to 2099-12
+  out: cli.File?,     // save to this file, in place of printing
+  text: Bool,         // tell the story as plain text, in place of the map
 }
 
 Options is cli.Cli {
   seed as "-s --seed",
   vow as "--vow WORDS",
+  names as "--name ROLE=NAME",
   town as "--town NAME",
   wedding as "--wedding YYYY-MM",
   out as "-o --out FILE"
@@ -43,7 +48,7 @@ fn main() -> u8 {
     }
   }
 
-  given = particulars.parse(options.town, options.wedding) catch e {
+  given = particulars.parse(options.names, options.town, options.wedding) catch e {
     return cli.report(cli.invalid("sneeze", e.message))
   }
 

@@ -1,6 +1,7 @@
 // These tests run the real main on a simulated machine.
 import system
 import server/scenarios { CommandResult, read_file, run_command }
+import ./naming { Part }
 
 fn with_tool(scene: fn()) { scenarios.run(main, autostart: false, scene) }
 
@@ -86,5 +87,21 @@ test "a town is in the poster's title and banner, and nothing else changes" with
     [title, heading] = named.filter(line => not usual.has(line)) else panic("two rows differ")
     expect title.contains(": Ely &amp; &lt;co&gt;<") and heading.contains(">ELY &amp; &lt;CO&gt;<")
     expect_refused("--town", "42")
+  })
+}
+
+test "a bride called Tamsin doesn't have a sister called Tamsin" with scenarios {
+  set_time_limit(120s)
+  with_tool(() => {
+    text = run_command("--seed 21 --text --name bride=Tamsin").stdout
+    expect text.contains("Tamsin’s sister Bea has a daughter, Minnie")
+    for wrong in ["uncle=Bob", "bride", "bride=42"] { expect_refused("--name", wrong) }
+  })
+}
+
+test "the help lists the roles" with scenarios {
+  with_tool(() => {
+    help = run_command("--help").stdout
+    for part in Part.all { expect help.split_in(ascii_set(" ,.\n")).has(part.word) }
   })
 }

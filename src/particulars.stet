@@ -9,11 +9,19 @@ pub data Particulars { names: Map<Part, Text> = Map(), town: Text? = none, weddi
 
 pub type Refusal { pub message: LogLine }
 
+const longest_name = 30
 const longest_town = 40
 
 // Takes the options as they were typed.
-pub fn parse(town: Str?, wedding: Str?) -> Particulars {
+pub fn parse(names: [Text], town: Str?, wedding: Str?) -> Particulars {
   var given = Particulars {}
+  for pair in names {
+    (word, some(typed)) = pair.cut('=') else fail Refusal { message: "--name takes ROLE=NAME" }
+    part = Part.all.first_where(part => part.word == word)
+      else fail Refusal { message: "--name has an unknown role" }
+    given.names[part] = tidied(typed, "--name {part.word}", longest_name)
+  }
+
   if town is some(typed) { given.town = tidied(typed, "--town", longest_town) }
   if wedding is some(typed) {
     given.wedding = parse_month(typed)

@@ -41,7 +41,7 @@ test "a date changes nothing but the years, and all by as much" (seed: u32, wedd
   expect after.lines()[1..].join("\n") == years_later(before.lines()[1..].join("\n"), years)
 }
 
-fn town(typed: Str) -> Text? { parse(typed, none).town }
+fn town(typed: Str) -> Text? { parse([], typed, none).town }
 
 test "spaces and apostrophes are tidied, and the rest is kept as typed" {
   expect town("  King's   Lynn\u{a0}") == "King’s Lynn"
@@ -80,4 +80,18 @@ test "a name replaces the invented one everywhere, and changes nothing else" (
   replaced = invented.family.names()[Int(part)]
   expect after.replace(name, replaced) == before
   expect not after.replace("’", " ").split_in(ascii_set(" ,.\n")).has(replaced)
+}
+
+fn names(pairs: [Text]) -> Map<Part, Text> { parse(pairs, none, none).names }
+
+test "a name is all that follows the first =, and the last for a role wins" {
+  expect names(["bride=Anne", "nana=a=b", "bride=  Mary   O'Hara "])
+    == Map.of_pairs([(Part.bride, "Mary O’Hara"), (Part.gran, "a=b")])
+  expect names(["dog= {"é".repeat(30)}"]).size == 1
+}
+
+test "a name needs a role that's spelt just so, and at most 30 characters" {
+  wrong =
+    each("bride", "=Bob", "uncle=Bob", "gran=Ivy", "Bride=Ann", "dog=", "dog={"é".repeat(31)}")
+  expect names([wrong, "dog=Rex"]) fails Refusal { .. }
 }
