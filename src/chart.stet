@@ -63,32 +63,37 @@ pub fn Chart.retold(self, given: Particulars) -> Chart {
   claim has_no_stray_name(result)
 
   tale = given.retell(@story)
-  var rng = copy @before_river, size = memory_style.size
+  var rng = copy @before_river, size = memory_style.size, rounds = refitting_rounds
   loop {
-    if @refitted(edit rng, tale, size) is some(chart) {
+    if @refitted(edit rng, tale, size, rounds) is some(chart) {
       check(chart)
       return chart
     }
 
-    if size > smallest_memory { size -= 1 }
+    if size > smallest_memory { size -= 1 } else { rounds *= 2 }
   }
 }
 
-// The town is mended this many times, before its memories are set smaller.
-const refitting_rounds = 8
+// Every third round of mending is tried, as far as this one, before the memories are set smaller.
+const refitting_rounds = 24
 
-// At this size, even the widest names take less room than invented ones do at full size.
+// Labels that cover more than a quarter of the map seldom fit, and it's slow to find that out.
+const most_label_area = ground.half_width * ground.half_height
+
+// At this size, even the widest names take about the room that invented ones do at full size.
 const smallest_memory = 8
 
 // Makes room for the labels of the retold story. What isn't in the way stays where it was.
-fn Chart.refitted(self, edit rng: Rng, tale: Story, memory_size: Int) -> Chart? {
+fn Chart.refitted(self, edit rng: Rng, tale: Story, memory_size: Int, rounds: Int) -> Chart? {
   proved require tale.is_sound() and @network.follows(tale.journeys)
 
   labels = @network.nodes.map(node => label(tale, node.site, memory_size))
+  if labels.sum(each => each.block.width * each.block.height) > most_label_area { return none }
+
   draft = resume(@network, labels, @layout)
   districts = @scenery[..@scenery.size - 2]
-  for round in 0..refitting_rounds {
-    mended = draft.mended(edit rng, 3 * round) else continue
+  for round in 0..rounds by 3 {
+    mended = draft.mended(edit rng, round) else continue
     var again = copy @before_river
     chart = furnish(edit again, tale, @network, labels, mended.finish(), districts) else continue
     return Chart { ..chart, memory_size }

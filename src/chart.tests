@@ -96,3 +96,20 @@ test "room is made for the longest names, and the river and districts keep their
   retold = chart.retold(everyone_called(longest[0]))
   expect retold.labels != chart.labels and retold.scenery_names() == chart.scenery_names()
 }
+
+// Otherwise a town that has no room for its river would be tried unchanged for ever.
+test "the first round of mending leaves a sound town alone, and a later one stirs it" {
+  set_time_limit(120s)
+  var rng = random.new(1)
+  chart = invent(edit rng)
+  draft = resume(chart.network, chart.labels, chart.layout)
+  expect draft.mended(edit rng, 0)?.finish() == chart.layout
+
+  var is_stirred = false
+  for round in 1..8 {
+    mended = draft.mended(edit rng, round) else continue
+    is_stirred = is_stirred or mended.finish() != chart.layout
+  }
+
+  expect is_stirred
+}

@@ -77,7 +77,10 @@ const ugliness_per_round = 200
 // likelier to work.
 pub fn Draft.mended(self, edit rng: Rng, round: Int) -> Draft? {
   var draft = Draft { ..self, minds_names: true }
-  faulty = @movable().filter(node => draft.faults(node) > 0)
+  var faulty = @movable().filter(node => draft.faults(node) > 0)
+
+  // A town with no fault only gets a later round if it left no room for the river or the scenery.
+  if faulty.is_empty() and round > 0 { faulty = rng.sample(@movable(), 1) }
   reach = mending_reach + round * reach_per_round
   loose = @movable().filter(node => faulty.any(other => @at[other].distance(@at[node]) <= reach))
 
