@@ -95,7 +95,9 @@ test "a bride called Tamsin doesn't have a sister called Tamsin" with scenarios 
   with_tool(() => {
     text = run_command("--seed 21 --text --name bride=Tamsin").stdout
     expect text.contains("Tamsin’s sister Bea has a daughter, Minnie")
-    for wrong in ["uncle=Bob", "bride", "bride=42"] { expect_refused("--name", wrong) }
+    for wrong in ["uncle=Bob", "bride", "bride-surname=Cholmondeley-Featherstonehaughs"] {
+      expect_refused("--name", wrong)
+    }
   })
 }
 

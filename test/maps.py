@@ -123,7 +123,11 @@ def check_zones(root, phrases=None):
     [aisle] = [group for group in root.iter(SVG + "g") if group.get("transform")]
     _, shift, scale = numbers(aisle.get("transform"))
     assert len(names) == len(depths)
-    assert abs(float(root.get("width")) * scale - numbers(root.get("viewBox"))[2]) < 1
+
+    # The sheet grows by just enough to show both the vow and the memories at their full size.
+    rows = [row for station in groups(root, "station") for row in station.iter(SVG + "text")]
+    [size] = {int(row.get("font-size")) for row in rows if row.get("font-style") == "italic"}
+    assert abs(float(root.get("width")) * min(scale, size / 19) - numbers(root.get("viewBox"))[2]) < 1
     for name, outer, inner in zip(names, tops, tops[1:]):
         assert all(outer < box[1] and box[3] < inner for box in text_boxes(name, shift, scale))
     if phrases:
@@ -197,4 +201,5 @@ def main():
     check_directions()
 
 
-main()
+if __name__ == "__main__":
+    main()

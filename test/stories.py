@@ -231,4 +231,5 @@ def main():
     check_supplied_vows()
 
 
-main()
+if __name__ == "__main__":
+    main()

@@ -35,6 +35,48 @@ CASES = [
         "Plan B./Always, Hugh. Always",
         890770131,
     ),
+    (
+        [
+            "--seed", "21", "--name", "bride=Siobhán", "--name", "groom=Jean-Luc",
+            "--name", "bride-surname=O'Brien", "--name", "groom-surname=Dupont",
+            "--town", "King's Lynn", "--wedding", "2027-06",
+        ],
+        "King’s Lynn, June 2027 (Map No. 21)",
+        "I choose you, Jean-Luc,/knowing what I know,/with all your pockets,/with all my relations,/for as long as we both—",
+        3558988906,
+    ),
+    (
+        [
+            "--seed", "12", "--wedding", "2027-02",
+        ],
+        "Nettlebridge St Mary, February 2027 (Map No. 12)",
+        "I promise you, Callum,/my mornings and my evenings,/the warm side of the bed,/the last word on Sundays,/the truth when it will help,/and all that I h—",
+        1602971628,
+    ),
+    (
+        [
+            "--seed", "67", "--name", "bride=Elizabeth", "--name", "groom=Christopher",
+            "--name", "bride-surname=Okonkwo", "--name", "groom-surname=MacLeod",
+            "--name", "father=Chidi", "--name", "mother=Margaret", "--name", "sister=Amara",
+            "--name", "niece=Zoë", "--name", "aunt=Ngozi", "--name", "nana=Morag",
+            "--name", "grandad=Hamish", "--name", "best-man=Rajesh", "--name", "neighbour=Nguyen",
+            "--name", "dog=Waffles", "--wedding", "1976-12",
+        ],
+        "Nostleham Magna, December 1976 (Map No. 67)",
+        "I choose you, Christopher,/knowing what I know,/with all your pockets,/with all my relations,/for as long as we both—",
+        4266198326,
+    ),
+    (
+        [
+            "--seed", "4",
+            "--vow", "I, [bride], take you, [groom], in all weathers, and [groom] takes me",
+            "--name", "bride=Anne", "--name", "bride=  Mary   Jane ", "--name", "groom=Tom Jr.",
+            "--name", "dog=[groom] & <Co>|=",
+        ],
+        "Nettlemouth, September 1996 (Map No. 4)",
+        "I, Mary Jane,/take you, Tom Jr.,/in all weathers,/and Tom Jr. takes me",
+        1914726372,
+    ),
 ]
 
 for arguments, heading, phrases, checksum in CASES:
