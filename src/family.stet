@@ -114,7 +114,29 @@ pub fn Family.shift_for(self, wedding: Month) -> Int {
   (wedding - @wedding).floor_div(12) * 12
 }
 
+// Every date but the wedding's is this many months later than the other family's.
+pub spec fn Family.repeats(self, other: Family, shift: Int) -> Bool {
+  @met == other.met + shift
+    and @quarrel == other.quarrel + shift
+    and @sailed == other.sailed + shift
+    and @returned == other.returned + shift
+    and @moved_in == other.moved_in + shift
+    and @adopted == other.adopted + shift
+    and @proposal == other.proposal + shift
+    and every i in 0..@lives.size { @lives[i].repeats(other.lives[i], shift) }
+}
+
+spec fn Life.repeats(self, other: Life, shift: Int) -> Bool {
+  @born == other.born + shift and match (@died, other.died) {
+    (some(ours), some(theirs)) => ours == theirs + shift
+    (none, none) => true
+    else => false
+  }
+}
+
 pub fn Family.redated(self, wedding: Month) -> Family {
+  claim result.wedding == wedding and result.repeats(self, @shift_for(wedding))
+
   shift = @shift_for(wedding)
   Family {
     ..self,

@@ -44,8 +44,18 @@ pub fn settle(invented: [Text], given: Map<Part, Text>) -> List<Text> {
   require invented.size == Part.all.size
   claim result.size == invented.size
 
+  // A given name is never replaced, even if another is the same.
+  claim every part: Part {
+    if given.get(part) is some(name) { result[Int(part)] == name }
+  }
+
   var names = Part.all.map(part => given.get(part) else invented[Int(part)])
-  for i, part in Part.all {
+  for part in Part.all {
+    invariant names.size == invented.size and every other: Part {
+      if given.get(other) is some(name) { names[Int(other)] == name }
+    }
+
+    i = Int(part)
     if given.has(part) or not given.any((_, name) => are_alike(name, invented[i])) { continue }
     spares = part.ordinary_names()
     free = spares.first_where(spare => not names.any(name => are_alike(name, spare)))

@@ -141,6 +141,25 @@ pub spec fn is_at_wedding(carrier: Carrier, family: Family) -> Bool {
   }
 }
 
+pub proof fn still_repeat_nothing(later: [Journey], lines: [Journey], shift: Int) {
+  require repeat_nothing(lines) and later.size == lines.size
+  require every i in 0..lines.size { later[i].repeats(lines[i], shift) }
+  claim repeat_nothing(later)
+}
+
+pub proof fn stays_true(
+  later: Journey,
+  later_family: Family,
+  line: Journey,
+  family: Family,
+  shift: Int,
+) {
+  require are_true_of(line.stops, family) and is_at_wedding(line.carrier(), family)
+  require later.repeats(line, shift) and later_family.repeats(family, shift)
+  require family.has_no_death_to_come() and later_family.wedding >= family.wedding + shift
+  claim are_true_of(later.stops, later_family) and is_at_wedding(later.carrier(), later_family)
+}
+
 // Whether the journey's last carrier can bring the speck to the wedding.
 pub fn can_arrive(journey: Journey, family: Family) -> Bool {
   claim if result { is_at_wedding(journey.carrier(), family) }

@@ -176,9 +176,11 @@ spec fn Station.repeats(self, other: Station, shift: Int) -> Bool {
   }
 }
 
-// It has the same lines, stops, memories, carriers and closures, each this many months later.
+// It has the same lives, lines, stops, memories, carriers and closures, each this many months
+// later.
 pub spec fn Story.repeats(self, other: Story, shift: Int) -> Bool {
-  @sneeze == other.sneeze
+  @family.repeats(other.family, shift)
+    and @sneeze == other.sneeze
     and @blessing == other.blessing
     and @journeys.size == other.journeys.size
     and (every i in 0..@journeys.size { @journeys[i].repeats(other.journeys[i], shift) })
@@ -199,7 +201,31 @@ pub fn Story.redated(self, wedding: Month) -> Story {
   }
 
   journeys = @journeys.map(journey => journey.shifted(shift))
-  Story { ..self, family: @family.redated(wedding), journeys, stations }
+  later = Story { ..self, family: @family.redated(wedding), journeys, stations }
+  prove if @is_sound() { later.is_sound() } by { stays_sound(later, self, shift) }
+  later
+}
+
+// The wedding may be put off by more than the past is, since nobody dies in the meantime.
+proof fn stays_sound(later: Story, story: Story, shift: Int) {
+  require story.is_sound() and later.repeats(story, shift)
+  require later.family.wedding >= story.family.wedding + shift
+  claim later.is_sound()
+
+  routes.still_repeat_nothing(later.journeys, story.journeys, shift)
+  prove every i in 0..later.journeys.size {
+    routes.are_true_of(later.journeys[i].stops, later.family)
+      and routes.is_at_wedding(later.journeys[i].carrier(), later.family)
+  } by {
+    routes.stays_true(later.journeys[i], later.family, story.journeys[i], story.family, shift)
+  }
+
+  prove every i in 0..later.journeys.size {
+    every j in 0..later.journeys[i].stops.size {
+      stop = later.journeys[i].stops[j]
+      stop.month < later.family.wedding and is_standing(later.stations, stop)
+    }
+  }
 }
 
 // Fills in the names in a scene's or a carrier's words.
