@@ -28,10 +28,33 @@ one thin line leads out to Bless You. Under the map are a journey planner and th
 The map is a poster, about 2,800 pixels wide, so open it in a browser and wander about. Most take
 under a second to make. The exit code is 2 for a wrong option, and 1 if the map can't be saved.
 
+## For a real couple
+Find a map whose story you like, and then put in the names, the town and the date.
+
+    ./sneeze --seed 21 --name bride=Siobhán --name "bride-surname=O'Brien" \
+      --name groom=Jean-Luc --name groom-surname=Dupont \
+      --town "King's Lynn" --wedding 2027-06 -o present.svg
+
+**The rest is still invented, so read it before you give it.** Her father has always died, Grandad
+sometimes has, and the ages aren't the couple's own.
+
+- `--name ROLE=NAME` may be repeated. The roles are `bride`, `groom`, `bride-surname`,
+  `groom-surname`, `father`, `mother`, `sister`, `niece`, `aunt`, `nana`, `grandad`, `best-man`,
+  `neighbour` and `dog`. If a role is given twice, the last wins. Anyone whose invented name you've
+  given to someone else gets another.
+- `--town NAME` renames the town. A town has up to 40 characters and a name up to 30, in any script.
+  Each needs a letter, and can't have a control character. Spare spaces are dropped, and `'` becomes
+  `’`.
+- `--wedding YYYY-MM` is any month from 1950-01 to 2099-12. The past moves by whole years, so the
+  limes still flower in July.
+
+The map's number keeps its story, though stations may move to make room for the names. Very long
+names take a few seconds, and may make the sheet larger.
+
 ## What's sure
 The proofs are about the story and the plan of its map. They stop before the words and the SVG.
 
-**Proved** of every map
+**Proved** of every map, whatever names, town and date are given
 - There are five lines, each for its own speck, with five or six stops. A line starts at its speck's
   source, its memories are in date order, and what carries the speck away from one stop is what
   brings it to the next.
@@ -48,10 +71,13 @@ The proofs are about the story and the plan of its map. They stop before the wor
 - A place is one station, however many lines visit it. The lines are linked from stop to stop and on
   to Ah, and the only other link leads out to Bless You. So lines that share a place share its
   station, and no line is linked to a place that its story doesn't visit.
+- Retelling a story with given names, town and date keeps its lines, stops, memories, carriers and
+  closures. The wedding is in the given month. Every other date moves by the same whole years, the
+  most that don't take the invented wedding past that month.
 - There's one fare zone for each phrase, and each is deeper than its name is tall. None is deeper
   than the one outside it, and the outermost is deeper than the innermost.
 
-The compiler also checks that a map is made from its seed and vow alone, with no clock, file or
+The compiler also checks that a map is made from its seed and options alone, with no clock, file or
 fresh random number.
 
 **Checked on every run,** which would stop before it drew a map that failed
@@ -80,9 +106,13 @@ fresh random number.
 - The number of interchanges and closed stations, the river's course, the splitting of the vow, its
   order in the zones and which way it runs, that the vow doesn't change the town, and that the
   number on a map or in its text draws it again.
+- That given names are tidied or refused, reach every sentence, and displace an invented name that's
+  the same, and that they leave the built-in vow and its splitting alone.
+- That long names are whole, and stay inside Ah's ring, the banner, the panels and their zones.
+  test/couples.py reads such posters, and allows each ten seconds.
 - That old numbers keep their stories. slow/towns.py tries maps 0 to 399, and the gate doesn't run
   it.
-- That a town is found at all. The search starts again until it has one.
+- That a town is found at all, and room in it for given names. Each search goes on until it has one.
 
 That the sentences make sense together in other ways rests on how they're written, as
 src/scenes.stet describes. Text is measured by built-in widths, and not by the viewer's fonts.
