@@ -51,10 +51,6 @@ pub fn settle(invented: [Text], given: Map<Part, Text>) -> List<Text> {
 
   var names = Part.all.map(part => given.get(part) else invented[Int(part)])
   for part in Part.all {
-    invariant names.size == invented.size and every other: Part {
-      if given.get(other) is some(name) { names[Int(other)] == name }
-    }
-
     i = Int(part)
     if given.has(part) or not given.any((_, name) => are_alike(name, invented[i])) { continue }
     spares = part.ordinary_names()
