@@ -120,4 +120,4 @@ src/scenes.stet describes. Text is measured by built-in widths, and not by the v
 ## The code
 The story is in `family`, `scenes`, `journey`, `routes` and `story`. The map is planned by `network`,
 `layout`, `river`, `scenery` and `zones`, checked by `clearance` and `chart`, and drawn by `drawing`,
-`legend` and `poster`.
+`legend` and `poster`. A real couple is put in by `particulars` and `naming`.
