@@ -121,7 +121,7 @@ pub fn Style.wrap(self, text: Str, max_width: Int, names: [Text] = []) -> List<T
 fn Style.unbroken_runs(self, row: Str, max_width: Int, names: [Text]) -> List<Text> {
   if @width(row) <= max_width { return [row] }
 
-  words = @whole_words(names, max_width)
+  words = @whole_words(row, names, max_width)
   var runs = List<Text>(), start = 0, at = 0, held_until = 0
   for grapheme in unicode.graphemes(row) {
     for word in words.filter(word => row[at..].starts_with(word)) {
@@ -144,11 +144,19 @@ fn Style.unbroken_runs(self, row: Str, max_width: Int, names: [Text]) -> List<Te
 // In characters.
 const longest_whole_word = 15
 
-// The names' words, and their parts between hyphens, that are short or will fit in a row.
-fn Style.whole_words(self, names: [Text], max_width: Int) -> List<Text> {
-  words = names.flat_map(name => name.split(' ').map(word => "{word}"))
-  parts = words.flat_map(word => word.split('-').map(part => "{part}"))
-  (words + parts).filter(word => {
+// The names' words in this row, and their parts between hyphens, that are short or will fit a row.
+fn Style.whole_words(self, row: Str, names: [Text], max_width: Int) -> List<Text> {
+  var found = List<Text>()
+  for name in names {
+    for word in name.split(' ') {
+      if row.contains(word) { found.push_unique(word) }
+      for part in word.split('-') {
+        if row.contains(part) { found.push_unique(part) }
+      }
+    }
+  }
+
+  found.filter(word => {
     not word.is_empty()
       and (word.char_count() <= longest_whole_word or @width("{word}’s—") <= max_width)
   })

@@ -114,6 +114,9 @@ def main():
     check_poster(12, *LONG, "--vow", "I take you, [groom], says [bride]")
     check_poster(12, *OTHERS[3], "--vow", "病める時も私[bride]は[groom]を夫とし")
 
+    # This is nearly the longest argument that Linux will pass, and each phrase has to be wrapped.
+    check_poster(12, *OTHERS[4], "--vow", "[bride]|" * 16000)
+
     hebrew = "--name", "bride=שרה לאה", "--name", "groom=דוד"
     assert directions(draw("--seed", "1", "--vow", "[bride] takes [groom]", *hebrew)) == [{"ltr"}]
     latin = "--name", "bride=Mary Jane Ann"
