@@ -65,5 +65,5 @@ None.
 - The banner sets a given town in capitals, as it does an invented one.
 - Long names are set smaller where they wouldn't fit the banner, Ah's ring or a zone. If the labels
   have no room, all their memories are set smaller, and the whole sheet grows to make up for it.
-- With other names, a map keeps its river's name and its districts, though they may move. `--town`
-  and `--wedding` move nothing.
+- With other names, a map keeps its river's name and its districts, though they may move. No
+  station is moved out of the zones. `--town` and `--wedding` move nothing.

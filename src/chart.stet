@@ -93,13 +93,22 @@ fn Chart.refitted(self, edit rng: Rng, tale: Story, memory_size: Int, rounds: In
   draft = resume(@network, labels, @layout)
   districts = @scenery[..@scenery.size - 2]
   for round in 0..rounds by 3 {
-    mended = draft.mended(edit rng, round) else continue
+    mended = (draft.mended(edit rng, round) else continue).finish()
+    if leaves_the_zones(@layout, mended) { continue }
     var again = copy @before_river
-    chart = furnish(edit again, tale, @network, labels, mended.finish(), districts) else continue
+    chart = furnish(edit again, tale, @network, labels, mended, districts) else continue
     return Chart { ..chart, memory_size }
   }
 
   none
+}
+
+// Whether a station has been moved to somewhere beyond the outermost zone.
+fn leaves_the_zones(before: Layout, after: Layout) -> Bool {
+  any node in 0..after.spots.size {
+    at = after.spots[node].at
+    at != before.spots[node].at and ground.reach(at) >= ground.half_height
+  }
 }
 
 fn attempt(edit rng: Rng, story: Story) -> Chart? {

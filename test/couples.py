@@ -110,6 +110,9 @@ def main():
     for seed in range(*map(int, sys.argv[1:])) if sys.argv[1:] else range(10, 15):
         check_poster(seed, *OTHERS[seed % len(OTHERS)])
 
+    # These labels press Lime Walk toward the edge of the outermost zone.
+    check_poster(316531, *OTHERS[4])
+
     # These put the names at the narrow end of the aisle, and the second has no space around them.
     check_poster(12, *LONG, "--vow", "I take you, [groom], says [bride]")
     check_poster(12, *OTHERS[3], "--vow", "病める時も私[bride]は[groom]を夫とし")
