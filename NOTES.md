@@ -62,6 +62,8 @@ None.
 - A wrong `--name` is refused even if a later one gives that role again.
 - The two surnames can clash like any other names, but the town can't. Accents count in a clash.
 - A name's longer word is broken only if it doesn't fit a row, and at a hyphen if it has one.
+- Names are found in a vow by their spelling. If two seem to overlap, with no space between them,
+  and won't fit a row together, it's the longer that's kept whole.
 - The banner sets a given town in capitals, as it does an invented one.
 - Long names are set smaller where they wouldn't fit the banner, Ah's ring or a zone. If the labels
   have no room, all their memories are set smaller, and the whole sheet grows to make up for it.

@@ -122,17 +122,26 @@ fn Style.unbroken_runs(self, row: Str, max_width: Int, names: [Text]) -> List<Te
   if @width(row) <= max_width { return [row] }
 
   words = @whole_words(row, names, max_width)
-  var runs = List<Text>(), start = 0, at = 0, held_until = 0
+  var runs = List<Text>(), start = 0, at = 0, held = List<Hold>()
   for grapheme in unicode.graphemes(row) {
     for word in words.filter(word => row[at..].starts_with(word)) {
-      end = past_ending(row, at + word.size)
+      hold = Hold { at, size: word.size, end: past_ending(row, at + word.size) }
 
-      // Matches can overlap without end, as those of "LULU" do in "LULULULU".
-      if at == start or @width(row[start..end]) <= max_width { held_until = max(held_until, end) }
+      // Matches can overlap without end, as those of "LULU" do in "LULULULU". So when they no
+      // longer fit in a row together, only the longer is kept whole.
+      if at > start and @width(row[start..hold.end]) > max_width {
+        if held.any(other => other.at + other.size > at and other.size >= word.size) { continue }
+        runs.push(row[start..at])
+        start = at
+        held.clear()
+      }
+
+      held.push(hold)
     }
 
     at += grapheme.size
-    if at >= held_until {
+    held.retain(hold => hold.end > at)
+    if held.is_empty() {
       runs.push(row[start..at])
       start = at
     }
@@ -140,6 +149,9 @@ fn Style.unbroken_runs(self, row: Str, max_width: Int, names: [Text]) -> List<Te
 
   runs
 }
+
+// Where a name's word is in a row. `end` is past any ending that has to stay with it.
+data Hold { at: Int, size: Int, end: Int }
 
 // In characters.
 const longest_whole_word = 15

@@ -36,6 +36,15 @@ expect plain.wrap("Abercrombie-Wolstenholme", 90, ["Abercrombie-Wolstenholme"])
 
 expect plain.wrap("我也愛子龍", 40, ["愛子", "子龍"]) == ["我也", "愛子龍"]
 
+test "a name isn't broken for another that it only seems to overlap" {
+  expect plain.wrap("花子山田太郎", 50, ["花子", "山田太郎", "子山"]) == ["花子", "山田太郎"]
+  expect plain.wrap("私は山田太郎", 40, ["は山", "山田太郎"]) == ["私は", "山田太郎"]
+  expect plain.wrap("山田太郎(花子)", 50, ["山田太郎", "(花子)"]) == ["山田太郎", "(花子)"]
+
+  (bride, groom) = ("WW[,<,[,]|&.]&-..]]|W", "WWmm💍WmW💍💍💍W💍m")
+  expect plain.wrap(bride + groom, 130, [bride, groom, "WW |,["]) == [bride, groom]
+}
+
 test "a name's word is whole up to 15 characters, and is broken to fit beyond that" {
   (short, long) = ("W".repeat(15), "W".repeat(16))
   expect plain.wrap(short, 50, [short]) == [short]
