@@ -1,7 +1,11 @@
 # Notes
 
 ## Open questions about the spec
-None.
+- What should `--born` do with a year that the map's story can't have, such as a niece who's born
+  after a memory of her? The ticket lets neither the year nor the story change, and rule 2 forbids
+  printing both. So it's refused for that map, like any other wrong `--born`.
+- How young is too young? The ticket gives no ages, so only what can't be true is refused. The ages
+  are under "Other rules". A couple who met as children are accepted, and so is a Nana of 170.
 
 ## Rules that must always hold
 1. Every line is a journey: its memories are in order, and whatever carries the speck away from one
@@ -24,10 +28,13 @@ None.
 8. A station is marked closed if it has been demolished, and otherwise it isn't.
 9. People note a map's number to get their town again. Stations and labels may move between
    versions, but at least 19 in 20 of maps 0 to 399 keep their town and story.
-10. `--name`, `--town` and `--wedding` never change which story a map number tells: its lines, stops,
-    memories, carriers, closures and built-in vow. A name never changes where the vow is split.
-11. `--wedding` moves every other date by the same whole number of years.
+10. `--name`, `--town`, `--wedding` and `--born` never change which story a map number tells: its
+    lines, stops, memories, carriers, closures and built-in vow. A name never changes where the vow
+    is split.
+11. `--wedding` moves every other invented date by the same whole number of years.
 12. An invented name never equals a given one, or another invented one.
+13. A year of birth that was given is the one that's shown. It changes no other date, and nothing on
+    the poster but Who's Who.
 
 ## Other rules
 - Each line has five or six stops before Ah. A map has three or four interchanges, and up to five
@@ -59,7 +66,17 @@ None.
 - In a name or a town, any of Unicode's spaces counts as a space. A tab or a line feed is a control
   character, even at an end, and so are the codes that embed, override or isolate a direction.
   Joiners are allowed. An invisible letter doesn't count as a letter.
-- A wrong `--name` is refused even if a later one gives that role again.
+- A wrong `--name` or `--born` is refused even if a later one gives that role again. But only the
+  last year for a role has to fit the story.
+- A given year fits the story unless it would have someone:
+  - born after the wedding, or after their own death, or one of the couple born after they met
+  - under 3 in a memory that has them or something of theirs, the wedding's memories included
+  - under 16 at their own wedding
+  - less than 12 years older for each generation, by the years in Who's Who. Father and Mother are
+    one above the bride and two above the niece, and Nana and Grandad are two above the groom.
+- Only the year of a birth is given, so an age is the one that's reached in that calendar year.
+- With `--born` and no `--seed`, the new town is one that the years fit. They're refused if none of
+  the towns that are tried will do.
 - The two surnames can clash like any other names, but the town can't. Accents count in a clash.
 - A name's longer word is broken only if it doesn't fit a row, and at a hyphen if it has one.
 - Names are found in a vow by their spelling. If two seem to overlap, with no space between them,
