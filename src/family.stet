@@ -28,6 +28,9 @@ pub data Life { name: Text, born: Month, died: Month? = none }
 // One for each Role, in order.
 pub type Lives = List<Life> where it.size == Role.all.size
 
+// Real years of birth, to go in place of the invented ones.
+pub type Births = Map<Role, Int>
+
 pub type Family {
   pub lives: Lives,
   pub readonly surname: Text,  // The bride's.
@@ -48,7 +51,7 @@ pub type Family {
 const illness_months = 3
 
 // Nobody is in a memory until they can walk and talk.
-const infancy_months = 36
+pub const infancy_months = 36
 
 pub fn invent(edit rng: Rng) -> Family {
   // Her father lives to know the groom, and dies before the wedding.
@@ -168,6 +171,16 @@ pub fn Family.renamed(self, names: [Text]) -> Family {
     surname: names[Role.all.size],
     groom_surname: names[Role.all.size + 1],
   }
+}
+
+// Only the year is known, so it's taken to be January, which fits the story if any month does.
+pub fn Family.with_births(self, births: Births) -> Family {
+  lives = Role.all.map(role => {
+    life = @life(role)
+    Life { ..life, born: births.get(role).map(given => month_of(given, 1)) else life.born }
+  })
+
+  Family { ..self, lives }
 }
 
 pub fn Family.life(self, role: Role) -> read Life { @lives[Int(role)] }

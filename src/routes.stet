@@ -3,7 +3,7 @@ import random { Rng }
 import ./calendar { Month }
 import ./carriers { Carrier }
 import ./chance { shuffled }
-import ./family { Family }
+import ./family { Family, Role }
 import ./journey { Journey, Speck, Stop }
 import ./scenes { Scene }
 import ./wording { Mention, are_true, mentions }
@@ -134,6 +134,10 @@ fn search(edit rng: Rng, brief: Brief, speck: Speck, so_far: Journey?) -> Journe
 // The people who have to be at the wedding for each carrier to arrive.
 const escorts: List<List<Mention>> =
   Carrier.all.map(carrier => mentions("{carrier.ride} {carrier.arrival}"))
+
+pub fn is_escort(role: Role, carrier: Carrier) -> Bool {
+  escorts[Int(carrier)].any(mention => mention.role == role)
+}
 
 pub spec fn is_at_wedding(carrier: Carrier, family: Family) -> Bool {
   carrier.comes_to_wedding() and every mention in escorts[Int(carrier)] {

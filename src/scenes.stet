@@ -8,7 +8,7 @@
 // - The niece may be only three. Words that need someone older have a Pursuit in histories.tests.
 import ./calendar { Month, Season }
 import ./carriers { Carrier }
-import ./family { Family }
+import ./family { Family, Role }
 import ./occasions { Occasion }
 import ./places { Place }
 import ./wording { Mention, are_true, mentions }
@@ -206,6 +206,10 @@ pub table Scene | place: Place | from: Carrier? | to: Carrier | occasion: Occasi
 const casts: List<List<Mention>> = Scene.all.map(scene => {
   mentions("{scene.from?.ride else ""} {scene.memory} {scene.to.ride}")
 })
+
+pub fn Scene.involves(self, role: Role) -> Bool {
+  casts[Int(self)].any(mention => mention.role == role)
+}
 
 // The memory has the right date for its occasion, and everyone in it is where it says they are.
 pub spec fn Scene.is_true_in(self, family: Family, month: Month) -> Bool {

@@ -166,6 +166,16 @@ pub fn is_consistent(story: Story) -> Bool {
   story.journeys.all(journey => routes.can_arrive(journey, story.family))
 }
 
+// The month of the earliest memory that has this person, or something of theirs.
+pub fn Story.first_memory_of(self, role: Role) -> Month? {
+  stops = all_stops(@journeys).filter(stop => stop.scene.involves(role))
+  if stops.map(stop => stop.month).min() is some(first) { return first }
+
+  is_at_wedding = @journeys.any(journey => routes.is_escort(role, journey.carrier()))
+    or wording.mentions("{@sneeze} {@blessing}").any(mention => mention.role == role)
+  if is_at_wedding { @family.wedding } else { none }
+}
+
 spec fn Station.repeats(self, other: Station, shift: Int) -> Bool {
   @name == other.name and match (@closure, other.closure) {
     (some(ours), some(theirs)) => {

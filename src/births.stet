@@ -1,0 +1,67 @@
+// Finds out whether a story can have the real years of birth that were given. Neither the years
+// nor the story may change, so where they contradict each other there's no map to draw.
+import ./calendar { Month, year }
+import ./family { Births, Role, infancy_months }
+import ./story { Story }
+
+// Nobody could marry any younger in England, in the years that a wedding can be given.
+const marrying_age = 16
+
+// What someone has to be born in time for, and how old they have to be by then.
+pub table Event | age: Int {
+  death         | 0
+  wedding       | 0
+  meeting       | 0
+  marriage      | marrying_age
+  first_memory  | infancy_months / 12
+}
+
+// Returns none if it's no part of this person's life.
+fn Event.month_for(self, role: Role, tale: Story) -> Month? {
+  is_marrying = role is :bride | :groom
+  match self {
+    :death => tale.family.life(role).died
+    :wedding => tale.family.wedding
+    :meeting => if is_marrying { tale.family.met } else { none }
+    :marriage => if is_marrying { tale.family.wedding } else { none }
+    :first_memory => tale.first_memory_of(role)
+  }
+}
+
+// Each pair is an elder and a descendant, both with their years in Who's Who.
+pub table Kinship | elder: Role | younger: Role | generations: Int {
+  her_father      | :father     | :bride        | 1
+  her_mother      | :mother     | :bride        | 1
+  nieces_grandad  | :father     | :niece        | 2
+  nieces_gran     | :mother     | :niece        | 2
+  his_gran        | :gran       | :groom        | 2
+  his_grandad     | :grandad    | :groom        | 2
+}
+
+// This is far below what's usual, so that it turns no real family away.
+const years_per_generation = 12
+
+pub fn Kinship.least_gap(self) -> Int { @generations * years_per_generation }
+
+pub type Contradiction = too_late(role: Role, event: Event, year: Int) | too_close(Kinship)
+
+// `tale` already has the given years. The invented ones are known to agree with each other.
+pub fn contradiction(tale: Story, given: Births) -> Contradiction? {
+  for role in Role.all {
+    if not given.has(role) { continue }
+    for event in Event.all {
+      month = event.month_for(role, tale) else continue
+      if month < tale.family.life(role).born + event.age * 12 {
+        return :too_late(role, event, year(month))
+      }
+    }
+  }
+
+  for kin in Kinship.all {
+    if not given.has(kin.elder) and not given.has(kin.younger) { continue }
+    gap = year(tale.family.life(kin.younger).born) - year(tale.family.life(kin.elder).born)
+    if gap < kin.least_gap() { return :too_close(kin) }
+  }
+
+  none
+}

@@ -1,0 +1,68 @@
+import random
+
+fn story_of(seed: u32) -> Story {
+  var rng = random.new(seed)
+  story.invent(edit rng)
+}
+
+fn Story.verdict(self, pairs: [(Role, Int)]) -> Contradiction? {
+  given = Map.of_pairs(pairs)
+  contradiction(Story { ..self, family: @family.with_births(given) }, given)
+}
+
+// The couple are born in 1968 and 1966, meet in 1989 and marry in 1998. Father is 1930–1992, and
+// Mother is born in 1936, Nana in 1913 and Grandad in 1910. The niece is in no memory.
+fn map_12() -> Story { story_of(12) }
+
+test "the invented years always fit" (seed: u32) {
+  tale = story_of(seed)
+  expect tale.verdict(Role.all.map(role => (role, year(tale.family.life(role).born)))) is none
+}
+
+test "nobody is born after their death, their meeting or the wedding" {
+  expect map_12().verdict([(:father, 1993)]) == :too_late(:father, :death, 1992)
+  expect story_of(4).verdict([(:grandad, 1996)]) == :too_late(:grandad, :death, 1995)
+  expect map_12().verdict([(:groom, 1990)]) == :too_late(:groom, :meeting, 1989)
+  expect map_12().verdict([(:niece, 1999)]) == :too_late(:niece, :wedding, 1998)
+  expect map_12().verdict([(:niece, 1998)]) is none
+}
+
+test "the couple may meet as children, but not marry as children" {
+  role = each(Role.bride, Role.groom)
+  expect map_12().verdict([(role, 1982)]) is none
+  expect map_12().verdict([(role, 1983)]) == :too_late(role, :marriage, 1998)
+}
+
+test "Tilly has to be three by her memory of July 2006, on map 67" {
+  expect story_of(67).verdict([(:niece, 2003)]) is none
+  expect story_of(67).verdict([(:niece, 2004)]) == :too_late(:niece, :first_memory, 2006)
+}
+
+test "Posy has to be three to say bless you in 1996, on map 4" {
+  expect story_of(4).verdict([(:niece, 1993)]) is none
+  expect story_of(4).verdict([(:niece, 1994)]) == :too_late(:niece, :first_memory, 1996)
+}
+
+test "a generation is at least twelve years, whichever of the two is given" {
+  (role, fitting, wrong, kin) = each(
+    (Role.father, 1956, 1957, Kinship.her_father),
+    (Role.mother, 1956, 1957, Kinship.her_mother),
+    (Role.bride, 1948, 1947, Kinship.her_mother),
+    (Role.niece, 1960, 1959, Kinship.nieces_gran),
+    (Role.gran, 1942, 1943, Kinship.his_gran),
+    (Role.grandad, 1942, 1943, Kinship.his_grandad),
+    (Role.groom, 1937, 1936, Kinship.his_gran),
+  )
+
+  expect map_12().verdict([(role, fitting)]) is none
+  expect map_12().verdict([(role, wrong)]) == :too_close(kin)
+}
+
+test "given years are judged together, and not against the ones that they replace" {
+  expect map_12().verdict([(:bride, 1930), (:father, 1900), (:mother, 1905)]) is none
+  expect map_12().verdict([(:father, 1950), (:niece, 1973)]) == :too_close(:nieces_grandad)
+}
+
+test "nobody is too old" {
+  expect map_12().verdict([(each(Role.father, Role.mother, Role.gran, Role.grandad), 1850)]) is none
+}
