@@ -8,12 +8,12 @@ import ./story { Story }
 const marrying_age = 16
 
 // What someone has to be born in time for, and how old they have to be by then.
-pub table Event | age: Int {
-  death         | 0
-  wedding       | 0
-  meeting       | 0
-  marriage      | marrying_age
-  first_memory  | infancy_months / 12
+pub table Event | age: Int            | words: LogLine {
+  death         | 0                   | "his death"
+  wedding       | 0                   | "the wedding"
+  meeting       | 0                   | "the couple's meeting"
+  marriage      | marrying_age        | "a marriage"
+  first_memory  | infancy_months / 12 | "a memory"
 }
 
 // Returns none if it's no part of this person's life.

@@ -58,9 +58,14 @@ fn check(chart: Chart) {
 
 // The same town, for a real wedding.
 pub fn Chart.retold(self, given: Particulars) -> Chart {
-  claim result.story.repeats(@story, @story.family.shift_for(result.story.family.wedding))
-  claim is_legible(result) and is_faithful(result)
-  claim has_no_stray_name(result)
+  claim if succeeds {
+    shift = @story.family.shift_for(result.story.family.wedding)
+    result.story.repeats(@story, shift, given.births)
+  }
+
+  claim if succeeds {
+    is_legible(result) and is_faithful(result) and has_no_stray_name(result)
+  }
 
   tale = given.retell(@story)
   var rng = copy @before_river, size = memory_style.size, rounds = refitting_rounds

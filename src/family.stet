@@ -117,8 +117,9 @@ pub fn Family.shift_for(self, wedding: Month) -> Int {
   (wedding - @wedding).floor_div(12) * 12
 }
 
-// Every date but the wedding's is this many months later than the other family's.
-pub spec fn Family.repeats(self, other: Family, shift: Int) -> Bool {
+// These births are in their given years, and every other date but the wedding's is this many months
+// later than the other family's.
+pub spec fn Family.repeats(self, other: Family, shift: Int, births: Births) -> Bool {
   @met == other.met + shift
     and @quarrel == other.quarrel + shift
     and @sailed == other.sailed + shift
@@ -126,11 +127,19 @@ pub spec fn Family.repeats(self, other: Family, shift: Int) -> Bool {
     and @moved_in == other.moved_in + shift
     and @adopted == other.adopted + shift
     and @proposal == other.proposal + shift
-    and every i in 0..@lives.size { @lives[i].repeats(other.lives[i], shift) }
+    and every role: Role {
+      @lives[Int(role)].repeats(other.lives[Int(role)], shift, births.get(role))
+    }
 }
 
-spec fn Life.repeats(self, other: Life, shift: Int) -> Bool {
-  @born == other.born + shift and match (@died, other.died) {
+spec fn Life.repeats(self, other: Life, shift: Int, birth: Int?) -> Bool {
+  is_born_right = if birth is some(given) {
+    year(@born) == given
+  } else {
+    @born == other.born + shift
+  }
+
+  is_born_right and match (@died, other.died) {
     (some(ours), some(theirs)) => ours == theirs + shift
     (none, none) => true
     else => false
@@ -138,7 +147,7 @@ spec fn Life.repeats(self, other: Life, shift: Int) -> Bool {
 }
 
 pub fn Family.redated(self, wedding: Month) -> Family {
-  claim result.wedding == wedding and result.repeats(self, @shift_for(wedding))
+  claim result.wedding == wedding and result.repeats(self, @shift_for(wedding), Map())
 
   shift = @shift_for(wedding)
   Family {
@@ -244,6 +253,9 @@ pub fn Family.whereabouts(self, role: Role, month: Month) -> Whereabouts {
   if role == :groom and @sailed < month < @returned { return :absent }
   :about
 }
+
+// Those whose years the histories print.
+pub const dated_roles: List<Role> = [:bride, :groom, :father, :mother, :niece, :gran, :grandad]
 
 fn Family.years(self, role: Role) -> Text {
   life = @life(role)

@@ -12,12 +12,15 @@ import ./vow
 //
 // The roles for --name are bride, groom, bride-surname, groom-surname, father, mother, sister,
 // niece, aunt, nana, grandad, best-man, neighbour and dog.
+//
+// The roles for --born are bride, groom, father, mother, niece, nana and grandad.
 data Options {
   seed: u64?,         // which town to invent (a new one each time, if this is left out)
   vow: Text?,         // the vow, as far as she gets ([bride] and [groom] become names)
   names: List<Text>,  // a real name, of up to 30 characters
   town: Text?,        // a real town's name, of up to 40 characters
   wedding: Text?,     // the month of a real wedding, from 1950-01 to 2099-12
+  born: List<Text>,   // a real year of birth, from 1850 to 2099
   out: cli.File?,     // save to this file, in place of printing
   text: Bool,         // tell the story as plain text, in place of the map
 }
@@ -28,6 +31,7 @@ Options is cli.Cli {
   names as "--name ROLE=NAME",
   town as "--town NAME",
   wedding as "--wedding YYYY-MM",
+  born as "--born ROLE=YYYY",
   out as "-o --out FILE"
 }
 
@@ -48,12 +52,15 @@ fn main() -> u8 {
     }
   }
 
-  given = particulars.parse(options.names, options.town, options.wedding) catch e {
+  given = particulars.parse(options.names, options.town, options.wedding, options.born) catch e {
     return cli.report(cli.invalid("sneeze", e.message))
   }
 
   seed = options.seed else u64(Random.below(fresh_seeds))
-  output = compose(seed, supplied, given, options.text)
+  output = compose(seed, supplied, given, options.text) catch e {
+    return cli.report(cli.invalid("sneeze", e.message))
+  }
+
   io.save_or_print(options.out?.path(), add => add(output)) catch e {
     return io.report(1, "sneeze: {e}")
   }

@@ -107,3 +107,38 @@ test "the help lists the roles" with scenarios {
     for part in Part.all { expect help.split_in(ascii_set(" ,.\n")).has(part.word) }
   })
 }
+
+test "the help lists the roles for --born" with scenarios {
+  with_tool(() => {
+    help = run_command("--help").stdout
+    expect help.contains("--born ROLE=YYYY")
+    expect help.contains("--born are bride, groom, father, mother, niece, nana and grandad.")
+  })
+}
+
+test "a real birth is in Who's Who, whether it comes before the wedding or after" with scenarios {
+  set_time_limit(120s)
+  with_tool(() => {
+    text = run_command("--seed 21 --text --born bride=1994 --wedding 2027-06 --born father=1957")
+    expect text.stdout.contains("Cleo (b. 1994) and Hugh (b. 1993)")
+    expect text.stdout.contains("Walter Pennywell (1957–2022)")
+    for wrong in ["sister=1965", "bride=70", "nana=1849", "bride"] {
+      expect_refused("--born", wrong)
+    }
+  })
+}
+
+test "a birth that contradicts the story is refused, with the reason" with scenarios {
+  set_time_limit(120s)
+  with_tool(() => {
+    expect_refused("--born", "father=1998")
+    (born, reason) = each(
+      ("niece=2007", "the niece has to be born by 2003, for a memory in 2006"),
+      ("mother=1970", "the mother has to be at least 12 years older than the bride"),
+    )
+
+    refused = run_command("--seed 67 --text --born {born}")
+    expect refused.exit_code == 2 and refused.stdout == ""
+    expect refused.stderr.contains("--born doesn't fit the story: {reason}")
+  })
+}

@@ -1,11 +1,18 @@
 // What's been given of a real wedding, to go in place of what was invented.
 import system
 import unicode
+import ./births { Contradiction, contradiction }
 import ./calendar { Month, month_of }
+import ./family { Births, Role, dated_roles }
 import ./naming { Part }
 import ./story { Story, is_consistent }
 
-pub data Particulars { names: Map<Part, Text> = Map(), town: Text? = none, wedding: Month? = none }
+pub data Particulars {
+  names: Map<Part, Text> = Map(),
+  town: Text? = none,
+  wedding: Month? = none,
+  births: Births = Map(),
+}
 
 pub type Refusal { pub message: LogLine }
 
@@ -13,7 +20,7 @@ const longest_name = 30
 const longest_town = 40
 
 // Takes the options as they were typed.
-pub fn parse(names: [Text], town: Str?, wedding: Str?) -> Particulars {
+pub fn parse(names: [Text], town: Str?, wedding: Str?, born: [Text] = []) -> Particulars {
   var given = Particulars {}
   for pair in names {
     (word, some(typed)) = pair.cut('=') else fail Refusal { message: "--name takes ROLE=NAME" }
@@ -28,8 +35,18 @@ pub fn parse(names: [Text], town: Str?, wedding: Str?) -> Particulars {
       else fail Refusal { message: "--wedding has to be YYYY-MM, from 1950-01 to 2099-12" }
   }
 
+  for pair in born {
+    (word, some(typed)) = pair.cut('=') else fail Refusal { message: "--born takes ROLE=YYYY" }
+    role = dated_roles.first_where(role => word_for(role) == word)
+      else fail Refusal { message: "--born takes only the roles that --help lists for it" }
+    given.births[role] = parse_birth_year(typed)
+      else fail Refusal { message: "--born {word} has to be four digits, from 1850 to 2099" }
+  }
+
   given
 }
+
+fn word_for(role: Role) -> Str { Part.all[Int(role)].word }
 
 fn tidied(typed: Str, option: LogLine, longest: Int) -> Text {
   bytes = system.raw_name_bytes(typed)
@@ -62,15 +79,48 @@ fn parse_month(typed: Str) -> Month? {
   if 1950 <= year <= 2099 and 1 <= number <= 12 { month_of(Int(year), Int(number)) } else { none }
 }
 
+fn parse_birth_year(typed: Str) -> Int? {
+  if typed.size != 4 { return none }
+  year = try typed.parse_digits(10)
+  if 1850 <= year <= 2099 { Int(year) } else { none }
+}
+
+// Fails if the story can't have the given years of birth.
 pub fn Particulars.retell(self, invented: Story) -> Story {
   // It's the same story, and the lives still don't contradict each other.
-  claim result.repeats(invented, invented.family.shift_for(result.family.wedding))
-  claim if invented.is_sound() { result.is_sound() }
-  claim result.family.wedding == (@wedding else invented.family.wedding)
+  claim if succeeds {
+    result.repeats(invented, invented.family.shift_for(result.family.wedding), @births)
+  }
+
+  claim if succeeds and invented.is_sound() { result.is_sound() }
+  claim if succeeds {
+    result.family.wedding == (@wedding else invented.family.wedding)
+  }
+
+  claim if @births.is_empty() { succeeds }
 
   var tale = invented.redated(@wedding else invented.family.wedding)
   tale.family = tale.family.renamed(naming.settle(tale.family.names(), @names))
   if @town is some(town) { tale.town = town }
+
+  // The births come after the past has moved, so that they don't move with it.
+  tale.family = tale.family.with_births(@births)
+  if contradiction(tale, @births) is some(found) {
+    fail Refusal { message: "--born doesn't fit the story: {explained(found)}" }
+  }
+
   if not is_consistent(tale) { panic("the retold story contradicts itself") }
   tale
+}
+
+fn explained(found: Contradiction) -> LogLine {
+  match found {
+    :too_late(role, event, year) => {
+      "the {word_for(role)} has to be born by {year - event.age}, for {event.words} in {year}"
+    }
+    :too_close(kin) => {
+      (elder, younger) = (word_for(kin.elder), word_for(kin.younger))
+      "the {elder} has to be at least {kin.least_gap()} years older than the {younger}"
+    }
+  }
 }

@@ -95,3 +95,45 @@ test "a name needs a role that's spelt just so, and at most 30 characters" {
     each("bride", "=Bob", "uncle=Bob", "gran=Ivy", "Bride=Ann", "dog=", "dog={"é".repeat(31)}")
   expect names([wrong, "dog=Rex"]) fails Refusal { .. }
 }
+
+fn born(pairs: [Text]) -> Births { parse([], none, none, pairs).births }
+
+test "every year from 1850 to 2099 can be given, and the last for a role wins" {
+  for year in 1850..=2099 {
+    expect born(["nana=1900", "bride=1994", "nana={year}"])
+      == Map.of_pairs([(Role.gran, year), (Role.bride, 1994)])
+  }
+}
+
+test "a birth needs four digits and a role with years, even if it's given again" {
+  years = "1849|2100|70|01970|+970|+1970|-1970| 1970|1970 |1_970|1970-01|1970=|١٩٧٠|"
+  for year in years.split('|') {
+    expect born(["bride={year}", "bride=1970"]) fails Refusal { .. }
+  }
+
+  for role in "sister|aunt|best-man|neighbour|dog|bride-surname|gran|Bride|".split('|') {
+    expect born(["{role}=1970"]) fails Refusal { .. }
+  }
+
+  expect born([each("bride", "1970", ""), "bride=1970"]) fails Refusal { .. }
+}
+
+type DatedIndex = Int where 0 <= it < 7
+
+test "a birth changes its own year, which the wedding doesn't move, and nothing else" (
+  seed: u32,
+  wedding: WeddingMonth,
+  index: DatedIndex,
+) {
+  invented = story_of(seed)
+  role = dated_roles[index]
+  usual = Particulars { wedding }.retell(invented)
+  life = usual.family.life(role)
+  name = if role == :father { "{life.name} {usual.family.surname}" } else { life.name }
+  lead = if life.died is none { "{name} (b. " } else { "{name} (" }
+  real = life.born / 12 - 3
+
+  tale = Particulars { wedding, births: Map.of_pairs([(role, real)]) }.retell(invented)
+  expect tale.text(0).count("{lead}{real}") == 1
+  expect tale.text(0) == usual.text(0).replace("{lead}{life.born / 12}", "{lead}{real}")
+}

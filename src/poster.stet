@@ -16,7 +16,9 @@ pub fn render(invented: Chart, given: Particulars, phrases: Phrases, seed: u64) 
   chart = invented.retold(given)
 
   // A wholly invented map keeps the rows that it was published with, even if they break a name.
-  people = if given == Particulars {} { List<Text>() } else { chart.story.family.names() }
+  // Births don't count, since they change only Who's Who.
+  is_invented = given == Particulars { births: given.births }
+  people = if is_invented { List<Text>() } else { chart.story.family.names() }
   usual_direction = direction.of_most_words(phrases.join(" "))
   plan = zones.plan(vow.spoken(phrases, chart.story.family), usual_direction, people)
 

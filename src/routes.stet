@@ -159,7 +159,7 @@ pub proof fn stays_true(
   shift: Int,
 ) {
   require are_true_of(line.stops, family) and is_at_wedding(line.carrier(), family)
-  require later.repeats(line, shift) and later_family.repeats(family, shift)
+  require later.repeats(line, shift) and later_family.repeats(family, shift, Map())
   require family.has_no_death_to_come() and later_family.wedding >= family.wedding + shift
   claim are_true_of(later.stops, later_family) and is_at_wedding(later.carrier(), later_family)
 }

@@ -2,7 +2,7 @@
 import random { Rng }
 import ./calendar { Month, date, year }
 import ./chance { one_of, shuffled }
-import ./family { Family, Role }
+import ./family { Births, Family, Role }
 import ./journey { Journey, Stop }
 import ./places { Place }
 import ./routes
@@ -187,9 +187,9 @@ spec fn Station.repeats(self, other: Station, shift: Int) -> Bool {
 }
 
 // It has the same lives, lines, stops, memories, carriers and closures, each this many months
-// later.
-pub spec fn Story.repeats(self, other: Story, shift: Int) -> Bool {
-  @family.repeats(other.family, shift)
+// later, except that these births are in their given years.
+pub spec fn Story.repeats(self, other: Story, shift: Int, births: Births) -> Bool {
+  @family.repeats(other.family, shift, births)
     and @sneeze == other.sneeze
     and @blessing == other.blessing
     and @journeys.size == other.journeys.size
@@ -201,7 +201,7 @@ pub spec fn Story.repeats(self, other: Story, shift: Int) -> Bool {
 
 // Puts the wedding in this month. The past moves by whole years, so each memory keeps its season.
 pub fn Story.redated(self, wedding: Month) -> Story {
-  claim result.family.wedding == wedding and result.repeats(self, @family.shift_for(wedding))
+  claim result.family.wedding == wedding and result.repeats(self, @family.shift_for(wedding), Map())
   claim if @is_sound() { result.is_sound() }
 
   shift = @family.shift_for(wedding)
@@ -218,7 +218,7 @@ pub fn Story.redated(self, wedding: Month) -> Story {
 
 // The wedding may be put off by more than the past is, since nobody dies in the meantime.
 proof fn stays_sound(later: Story, story: Story, shift: Int) {
-  require story.is_sound() and later.repeats(story, shift)
+  require story.is_sound() and later.repeats(story, shift, Map())
   require later.family.wedding >= story.family.wedding + shift
   claim later.is_sound()
 
