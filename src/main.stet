@@ -3,8 +3,9 @@ import io
 import random
 import system
 import ./chart
-import ./particulars { Particulars }
+import ./particulars { Particulars, Refusal }
 import ./poster
+import ./story
 import ./vow
 
 // Invents a town, and draws a transit map, as SVG, of how every speck in one wedding sneeze got
@@ -38,6 +39,10 @@ Options is cli.Cli {
 // A seed that's chosen for the user is short enough to copy from the map.
 const fresh_seeds = 1_000_000
 
+// An invented wedding is in one of 41 years, so this is enough to find a town if only one year
+// suits.
+const fresh_tries = 1000
+
 fn main() -> u8 {
   options = cli.read<Options>("sneeze") catch e { return cli.report(e) }
   var supplied: vow.Phrases? = none
@@ -56,8 +61,10 @@ fn main() -> u8 {
     return cli.report(cli.invalid("sneeze", e.message))
   }
 
-  seed = options.seed else u64(Random.below(fresh_seeds))
-  output = compose(seed, supplied, given, options.text) catch e {
+  output = match options.seed {
+    some(seed) => compose(seed, supplied, given, options.text)
+    none => compose_fresh(supplied, given, options.text)
+  } catch e {
     return cli.report(cli.invalid("sneeze", e.message))
   }
 
@@ -66,6 +73,25 @@ fn main() -> u8 {
   }
 
   0
+}
+
+// Passes over the towns whose stories can't have the given years of birth.
+fn compose_fresh(supplied: vow.Phrases?, given: Particulars, as_text: Bool) -> Text {
+  var tries = 0
+  loop {
+    tries += 1
+    seed = u64(Random.below(fresh_seeds))
+    {
+      // A map usually tells the first story that its seed invents, and that's quick to try.
+      var rng = random.new(seed)
+      _ = given.retell(story.invent(edit rng))
+      return compose(seed, supplied, given, as_text)
+    } catch Refusal(refusal) {
+      if tries == fresh_tries {
+        fail Refusal { message: "{refusal.message}, in the last of {tries} towns that were tried" }
+      }
+    }
+  }
 }
 
 // It can't reach the clock, fresh random numbers or anything else outside, so a seed repeats.

@@ -142,3 +142,18 @@ test "a birth that contradicts the story is refused, with the reason" with scena
     expect refused.stderr.contains("--born doesn't fit the story: {reason}")
   })
 }
+
+// Few invented weddings are late enough for this bride.
+test "with no seed, the town is one that the births fit, if there is one" with scenarios {
+  set_time_limit(120s)
+  with_tool(() => {
+    fresh = run_command("--text --born bride=2008").stdout
+    expect fresh.contains(" (b. 2008) and ")
+    (_, some(number)) = fresh.lines()[0].cut_text(" (Map No. ") else panic("it has a number")
+    expect run_command("--seed {number.trim_suffix(")")} --text --born bride=2008").stdout == fresh
+
+    refused = run_command("--out map.svg --born bride=1990 --born mother=1995")
+    expect refused.exit_code == 2 and refused.stdout == "" and refused.stderr.contains("--born")
+    expect read_file("map.svg") is none
+  })
+}
