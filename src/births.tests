@@ -1,4 +1,6 @@
 import random
+import ./family { dated_roles }
+import ./particulars { Particulars, Refusal }
 
 fn story_of(seed: u32) -> Story {
   var rng = random.new(seed)
@@ -65,4 +67,73 @@ test "given years are judged together, and not against the ones that they replac
 
 test "nobody is too old" {
   expect map_12().verdict([(each(Role.father, Role.mother, Role.gran, Role.grandad), 1850)]) is none
+}
+
+// The earliest year that the finished text speaks of this person in, above Who's Who. The rows
+// under an undated heading are of the wedding.
+fn first_year_in(tale: Story, role: Role) -> Int? {
+  text = tale.text(0).cut_text("\nThe couple\n").0
+  wedding = year(tale.family.wedding)
+  var years = List<Int>(), now = wedding
+  for row in text.lines()[1..] {
+    if not row.starts_with("    ") {
+      heading = row.cut_text(" (Demolished").0
+      now = heading.last_bytes(4).to_int() else wedding
+    }
+
+    if row.contains(tale.family.called(role)) { years.push(now) }
+  }
+
+  years.min()
+}
+
+// The rules in NOTES.md, as a reader would apply them to the text.
+fn could_be_true(tale: Story, born: Map<Role, Int>) -> Bool {
+  wedding = year(tale.family.wedding)
+  for role, birth in born {
+    if birth > wedding { return false }
+    if tale.family.life(role).died is some(died) and birth > year(died) { return false }
+    if first_year_in(tale, role) is some(first) and first - birth < 3 { return false }
+  }
+
+  later_parent = max(born[:father], born[:mother])
+  max(born[:bride], born[:groom]) <= min(year(tale.family.met), wedding - 16)
+    and born[:bride] - later_parent >= 12
+    and born[:niece] - later_parent >= 24
+    and born[:groom] - max(born[:gran], born[:grandad]) >= 24
+}
+
+fn expect_judged_rightly(tale: Story, given: Births) {
+  born = Map.of(dated_roles, role => (role, given.get(role) else year(tale.family.life(role).born)))
+  real = Particulars { births: given }
+  if could_be_true(tale, born) {
+    retold = real.retell(tale)
+    for role, birth in born { expect year(retold.family.life(role).born) == birth }
+  } else {
+    expect real.retell(tale) fails Refusal { .. }
+  }
+}
+
+test "a year is refused just when a reader would find that it can't be true" (seed: u32) {
+  tale = story_of(seed)
+  role = dated_roles[Int(seed) % dated_roles.size]
+  invented = year(tale.family.life(role).born)
+  for birth in [1850, 2099] + List.filled_by(80, i => invented - 45 + i) {
+    expect_judged_rightly(tale, Map.of_pairs([(role, birth)]))
+  }
+}
+
+test "so are several years together" (seed: u32) {
+  tale = story_of(seed)
+  var rng = random.new(seed)
+  for _ in 0..20 {
+    var given = Births()
+    for role in dated_roles {
+      if rng.chance(0.6) {
+        given[role] = year(tale.family.life(role).born) + rng.between(-20, 20)
+      }
+    }
+
+    expect_judged_rightly(tale, given)
+  }
 }

@@ -77,6 +77,44 @@ CASES = [
         "I, Mary Jane,/take you, Tom Jr.,/in all weathers,/and Tom Jr. takes me",
         1914726372,
     ),
+    (
+        [
+            "--seed", "21", "--name", "bride=Siobhán", "--name", "groom=Jean-Luc",
+            "--name", "bride-surname=O'Brien", "--name", "groom-surname=Dupont",
+            "--town", "King's Lynn", "--wedding", "2027-06", "--born", "bride=1994",
+            "--born", "groom=1994", "--born", "father=1957",
+        ],
+        "King’s Lynn, June 2027 (Map No. 21)",
+        "I choose you, Jean-Luc,/knowing what I know,/with all your pockets,/with all my relations,/for as long as we both—",
+        1362321375,
+    ),
+    (
+        [
+            "--seed", "67", "--born", "bride=1995", "--born", "groom=1991", "--born", "father=1958",
+            "--born", "mother=1962", "--born", "niece=2020", "--born", "nana=1937",
+            "--born", "grandad=1935", "--wedding", "2027-09",
+        ],
+        "Nostleham Magna, September 2027 (Map No. 67)",
+        "I choose you, Tom,/knowing what I know,/with all your pockets,/with all my relations,/for as long as we both—",
+        2547434943,
+    ),
+    (
+        [
+            "--seed", "12", "--born", "bride=1964", "--born", "grandad=1908", "--born", "bride=1966",
+        ],
+        "Nettlebridge St Mary, September 1998 (Map No. 12)",
+        "I promise you, Callum,/my mornings and my evenings,/the warm side of the bed,/the last word on Sundays,/the truth when it will help,/and all that I h—",
+        1951169814,
+    ),
+    (
+        [
+            "--seed", "4", "--vow", "I, [bride], have been ready since 1965, and",
+            "--born", "bride=1963", "--born", "grandad=1907",
+        ],
+        "Nettlemouth, September 1996 (Map No. 4)",
+        "I, Hattie,/have been ready since 1965,/and",
+        4087386434,
+    ),
 ]
 
 for arguments, heading, phrases, checksum in CASES:
