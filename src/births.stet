@@ -1,7 +1,7 @@
 // Finds out whether a story can have the real years of birth that were given. Neither the years
 // nor the story may change, so where they contradict each other there's no map to draw.
 import ./calendar { Month, year }
-import ./family { Births, Role, infancy_months }
+import ./family { Births, Family, Role, infancy_months }
 import ./story { Story }
 
 // Nobody could marry any younger in England, in the years that a wedding can be given.
@@ -45,8 +45,40 @@ pub fn Kinship.least_gap(self) -> Int { @generations * years_per_generation }
 
 pub type Contradiction = too_late(role: Role, event: Event, year: Int) | too_close(Kinship)
 
+// What a reader of Who's Who would expect of each given birth, whatever the tables above say.
+pub spec fn are_possible(given: Births, family: Family) -> Bool {
+  every role: Role {
+    life = family.lives[Int(role)]
+    (if given.has(role) {
+      life.born <= family.wedding
+        and not (life.died is some(died) and died < life.born)
+        and not (role is :bride | :groom and family.met < life.born)
+    })
+      and every elder: Role {
+        if is_ancestor(elder, role) and (given.has(role) or given.has(elder)) {
+          year(family.lives[Int(elder)].born) < year(life.born)
+        }
+      }
+  }
+}
+
+spec fn is_ancestor(elder: Role, younger: Role) -> Bool {
+  (elder is :father | :mother and younger is :bride | :niece)
+    or (elder is :gran | :grandad and younger == :groom)
+}
+
 // `tale` already has the given years. The invented ones are known to agree with each other.
 pub fn contradiction(tale: Story, given: Births) -> Contradiction? {
+  claim if given.is_empty() { result is none }
+  claim if result is none { are_possible(given, tale.family) }
+  claim if result is none {
+    every role: Role {
+      if given.has(role) {
+        tale.is_silent_until(role, tale.family.lives[Int(role)].born)
+      }
+    }
+  }
+
   for role in Role.all {
     if not given.has(role) { continue }
     for event in Event.all {

@@ -91,6 +91,7 @@ const smallest_memory = 8
 // Makes room for the labels of the retold story. What isn't in the way stays where it was.
 fn Chart.refitted(self, edit rng: Rng, tale: Story, memory_size: Int, rounds: Int) -> Chart? {
   proved require tale.is_sound() and @network.follows(tale.journeys)
+  claim if result is some(chart) { identical(chart.story, tale) }
 
   labels = @network.nodes.map(node => label(tale, node.site, memory_size))
   if labels.sum(each => each.block.width * each.block.height) > most_label_area { return none }

@@ -1,11 +1,11 @@
 // What's been given of a real wedding, to go in place of what was invented.
 import system
 import unicode
-import ./births { Contradiction, contradiction }
+import ./births { Contradiction, are_possible, contradiction }
 import ./calendar { Month, month_of }
 import ./family { Births, Role, dated_roles }
 import ./naming { Part }
-import ./story { Story, is_consistent }
+import ./story { Story, bears_births, is_consistent }
 
 pub data Particulars {
   names: Map<Part, Text> = Map(),
@@ -97,6 +97,7 @@ pub fn Particulars.retell(self, invented: Story) -> Story {
     result.family.wedding == (@wedding else invented.family.wedding)
   }
 
+  claim if succeeds { are_possible(@births, result.family) }
   claim if @births.is_empty() { succeeds }
 
   var tale = invented.redated(@wedding else invented.family.wedding)
@@ -104,11 +105,14 @@ pub fn Particulars.retell(self, invented: Story) -> Story {
   if @town is some(town) { tale.town = town }
 
   // The births come after the past has moved, so that they don't move with it.
+  spec usual = tale
   tale.family = tale.family.with_births(@births)
   if contradiction(tale, @births) is some(found) {
     fail Refusal { message: "--born doesn't fit the story: {explained(found)}" }
   }
 
+  // This comes first, so that the proof doesn't rest on the check below.
+  prove if invented.is_sound() { tale.is_sound() } by { bears_births(tale, usual, @births) }
   if not is_consistent(tale) { panic("the retold story contradicts itself") }
   tale
 }

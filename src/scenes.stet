@@ -8,7 +8,7 @@
 // - The niece may be only three. Words that need someone older have a Pursuit in histories.tests.
 import ./calendar { Month, Season }
 import ./carriers { Carrier }
-import ./family { Family, Role }
+import ./family { Births, Family, Role }
 import ./occasions { Occasion }
 import ./places { Place }
 import ./wording { Mention, are_true, mentions }
@@ -216,6 +216,25 @@ pub spec fn Scene.is_true_in(self, family: Family, month: Month) -> Bool {
   @occasion.is_true_in(family, month) and every mention in casts[Int(self)] {
     family.bears_out(mention.role, mention.whereabouts, month)
   }
+}
+
+pub proof fn outlasts_births(
+  scene: Scene,
+  month: Month,
+  real: Family,
+  family: Family,
+  births: Births,
+) {
+  require scene.is_true_in(family, month)
+  require real.repeats(family, 0, births) and real.wedding == family.wedding
+  require every role: Role {
+    if births.has(role) and scene.involves(role) { real.lives[Int(role)].born < month }
+  }
+
+  claim scene.is_true_in(real, month)
+
+  prove scene.occasion.is_true_in(real, month)
+  prove every mention in casts[Int(scene)] { scene.involves(mention.role) }
 }
 
 // Whether this could have happened to the family in that month.

@@ -6,6 +6,7 @@ import ./family { Births, Family, Role }
 import ./journey { Journey, Stop }
 import ./places { Place }
 import ./routes
+import ./scenes
 import ./wording
 
 pub data Closure { month: Month, successor: Text }
@@ -166,14 +167,27 @@ pub fn is_consistent(story: Story) -> Bool {
   story.journeys.all(journey => routes.can_arrive(journey, story.family))
 }
 
+// This person has no part in any line until after this month.
+pub spec fn Story.is_silent_until(self, role: Role, month: Month) -> Bool {
+  every line in @journeys {
+    (every stop in line.stops {
+      if stop.scene.involves(role) { month < stop.month }
+    }) and if routes.is_escort(role, line.carrier()) { month < @family.wedding }
+  }
+}
+
 // The month of the earliest memory that has this person, or something of theirs.
 pub fn Story.first_memory_of(self, role: Role) -> Month? {
-  stops = all_stops(@journeys).filter(stop => stop.scene.involves(role))
-  if stops.map(stop => stop.month).min() is some(first) { return first }
+  claim every month: Month {
+    if not (result is some(first) and first <= month) { @is_silent_until(role, month) }
+  }
 
+  stops = all_stops(@journeys).filter(stop => stop.scene.involves(role))
+  var months = stops.map(stop => stop.month)
   is_at_wedding = @journeys.any(journey => routes.is_escort(role, journey.carrier()))
     or wording.mentions("{@sneeze} {@blessing}").any(mention => mention.role == role)
-  if is_at_wedding { @family.wedding } else { none }
+  if is_at_wedding { months.push(@family.wedding) }
+  months.min()
 }
 
 spec fn Station.repeats(self, other: Station, shift: Int) -> Bool {
@@ -236,6 +250,28 @@ proof fn stays_sound(later: Story, story: Story, shift: Int) {
       stop.month < later.family.wedding and is_standing(later.stations, stop)
     }
   }
+}
+
+// A birth can move to any time before that person's first memory.
+pub proof fn bears_births(real: Story, story: Story, births: Births) {
+  require story.is_sound() and real.family.repeats(story.family, 0, births)
+  require real.family.wedding == story.family.wedding
+  require identical(real.journeys, story.journeys) and identical(real.stations, story.stations)
+  require every role: Role {
+    if births.has(role) {
+      real.is_silent_until(role, real.family.lives[Int(role)].born)
+    }
+  }
+
+  claim real.is_sound()
+
+  prove every line in real.journeys { routes.are_true_of(line.stops, real.family) } by {
+    prove every stop in line.stops { stop.scene.is_true_in(real.family, stop.month) } by {
+      scenes.outlasts_births(stop.scene, stop.month, real.family, story.family, births)
+    }
+  }
+
+  prove every line in real.journeys { routes.is_at_wedding(line.carrier(), real.family) }
 }
 
 // Fills in the names in a scene's or a carrier's words.
