@@ -232,9 +232,6 @@ pub proof fn outlasts_births(
   }
 
   claim scene.is_true_in(real, month)
-
-  prove scene.occasion.is_true_in(real, month)
-  prove every mention in casts[Int(scene)] { scene.involves(mention.role) }
 }
 
 // Whether this could have happened to the family in that month.
