@@ -7,13 +7,14 @@ import ./story { Story }
 // Nobody could marry any younger in England, in the years that a wedding can be given.
 const marrying_age = 16
 
-// What someone has to be born in time for, and how old they have to be by then.
+// What someone has to be born in time for, and how old they have to be by then. A refusal gives
+// the first that's missed, so the wedding, which asks least, comes last.
 pub table Event | age: Int            | words: LogLine {
   death         | 0                   | "his death"
-  wedding       | 0                   | "the wedding"
-  meeting       | 0                   | "the couple's meeting"
   marriage      | marrying_age        | "a marriage"
+  meeting       | 0                   | "the couple's meeting"
   first_memory  | infancy_months / 12 | "a memory"
+  wedding       | 0                   | "the wedding"
 }
 
 // Returns none if it's no part of this person's life.

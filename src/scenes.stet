@@ -218,6 +218,7 @@ pub spec fn Scene.is_true_in(self, family: Family, month: Month) -> Bool {
   }
 }
 
+// A memory stays true if those in it are still born before it.
 pub proof fn outlasts_births(
   scene: Scene,
   month: Month,
