@@ -29,14 +29,16 @@ The map is a poster, about 2,800 pixels wide, so open it in a browser and wander
 under a second to make. The exit code is 2 for a wrong option, and 1 if the map can't be saved.
 
 ## For a real couple
-Find a map whose story you like, and then put in the names, the town and the date.
+Find a map whose story you like, and then put in the names, the town and the dates.
 
     ./sneeze --seed 21 --name bride=Siobhán --name "bride-surname=O'Brien" \
       --name groom=Jean-Luc --name groom-surname=Dupont \
-      --town "King's Lynn" --wedding 2027-06 -o present.svg
+      --town "King's Lynn" --wedding 2027-06 \
+      --born bride=1994 --born groom=1994 --born father=1957 -o present.svg
 
 **The rest is still invented, so read it before you give it.** Her father has always died, Grandad
-sometimes has, and the ages aren't the couple's own.
+sometimes has, and any year of birth that you don't give is made up. The memories keep their dates
+whatever the ages, so a young couple may have met, or set up home, while they were still children.
 
 - `--name ROLE=NAME` may be repeated. The roles are `bride`, `groom`, `bride-surname`,
   `groom-surname`, `father`, `mother`, `sister`, `niece`, `aunt`, `nana`, `grandad`, `best-man`,
@@ -47,6 +49,13 @@ sometimes has, and the ages aren't the couple's own.
   `’`.
 - `--wedding YYYY-MM` is any month from 1950-01 to 2099-12. The past moves by whole years, so the
   limes still flower in July.
+- `--born ROLE=YYYY` puts a year from 1850 to 2099 in Who's Who, and `--wedding` doesn't move it. It
+  may be repeated, for `bride`, `groom`, `father`, `mother`, `niece`, `nana` and `grandad`. If a
+  role is given twice, the last wins.
+- A year that the story can't have is refused, with the reason: a niece who's born after a memory of
+  her, say, or a bride who's older than Mother. Give the real `--wedding` and the other person's
+  year too, or try another map. Without `--seed`, a town that fits is looked for. NOTES.md has the
+  exact rules.
 
 The map's number keeps its story, though stations may move to make room for the names. Very long
 names take a few seconds, and may make the sheet larger.
@@ -54,7 +63,7 @@ names take a few seconds, and may make the sheet larger.
 ## What's sure
 The proofs are about the story and the plan of its map. They stop before the words and the SVG.
 
-**Proved** of every map, whatever names, town and date are given
+**Proved** of every map, whatever names, town, date and years of birth are given
 - There are five lines, each for its own speck, with five or six stops. A line starts at its speck's
   source, its memories are in date order, and what carries the speck away from one stop is what
   brings it to the next.
@@ -71,9 +80,13 @@ The proofs are about the story and the plan of its map. They stop before the wor
 - A place is one station, however many lines visit it. The lines are linked from stop to stop and on
   to Ah, and the only other link leads out to Bless You. So lines that share a place share its
   station, and no line is linked to a place that its story doesn't visit.
-- Retelling a story with given names, town and date keeps its lines, stops, memories, carriers and
-  closures. The wedding is in the given month. Every other date moves by the same whole years, the
-  most that don't take the invented wedding past that month.
+- Retelling a story with given names, town and dates keeps its lines, stops, memories, carriers and
+  closures. The wedding is in the given month, and each given birth is in its given year. Every
+  other date moves by the same whole years, the most that don't take the invented wedding past that
+  month.
+- A given birth isn't after the wedding or that person's death, and neither of the couple's is after
+  they met. Where either year is given, Father and Mother are older than the bride and the niece,
+  and Nana and Grandad are older than the groom. Retelling is never refused without `--born`.
 - There's one fare zone for each phrase, and each is deeper than its name is tall. None is deeper
   than the one outside it, and the outermost is deeper than the innermost.
 
@@ -97,8 +110,11 @@ fresh random number.
   src/histories.tests reads both, and knows a memory's subject by a list of phrases.
 - That no memory keeps a carrier for longer than there is between its stops. That too is known by a
   list of phrases.
-- That nobody is too young for their memory, again by a list of phrases, and that no "he" or "his"
-  in Who's Who seems to mean a woman.
+- That nobody with an invented year of birth is too young for their memory, again by a list of
+  phrases, and that no "he" or "his" in Who's Who seems to mean a woman.
+- That `--born` is read rightly, keeps to the least ages in NOTES.md, and refuses no year that fits.
+  src/births.tests judges each year from the finished text. That it changes nothing on the poster
+  but Who's Who is tested by test/births.py.
 - That the SVG shows what was planned. test/maps.py reads finished maps, and checks their names,
   rings, crossings, dates and zones with geometry of its own, on vows of up to 6,500 phrases.
 - That the SVG tells the same story as `--text`, and crosses out just the demolished stations.
@@ -120,4 +136,4 @@ src/scenes.stet describes. Text is measured by built-in widths, and not by the v
 ## The code
 The story is in `family`, `scenes`, `journey`, `routes` and `story`. The map is planned by `network`,
 `layout`, `river`, `scenery` and `zones`, checked by `clearance` and `chart`, and drawn by `drawing`,
-`legend` and `poster`. A real couple is put in by `particulars` and `naming`.
+`legend` and `poster`. A real couple is put in by `particulars`, `naming` and `births`.
