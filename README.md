@@ -61,7 +61,9 @@ The map's number keeps its story, though stations may move to make room for the 
 names take a few seconds, and may make the sheet larger.
 
 ## What's sure
-The proofs are about the story and the plan of its map. They stop before the words and the SVG.
+The proofs are about the story and the plan of its map. Reading the options and passing them on is
+only tested, and so are the words and the SVG. No test looks at a poster as a browser draws it, so
+look at yours, above all if it has Hebrew or Arabic names.
 
 **Proved** of every map, whatever names, town, date and years of birth are given
 - There are five lines, each for its own speck, with five or six stops. A line starts at its speck's
@@ -69,41 +71,45 @@ The proofs are about the story and the plan of its map. They stop before the wor
   brings it to the next.
 - Pollen starts at the limes, in the month of the first quarrel. Dust starts in the wardrobe, after
   her father has died, and leaves by the jacket.
-- The couple's milestones are in order. A memory of one has that milestone's date, and any other
-  falls in the part of their life that it's filed under, such as "engaged". That a memory's words
-  suit where it's filed is only tested.
-- Nobody is about town before they're born, after they've died or while they're at sea, and nobody
-  is mourned while they're alive. Each line's last carrier, and whoever brings it, can come to the
-  wedding. Finding who's in a memory from its tags is only tested.
+- The couple's milestones, from meeting to wedding, are in order. Each memory is written for a
+  milestone or a part of their life, such as "engaged", and its date falls there. That its words
+  suit that time is only tested.
+- Nobody is at a stop before they're born, after they've died or while they're at sea, and nobody
+  is mourned there while they're alive. Each line's last carrier, and whoever brings it, can come to
+  the wedding. Finding who's in a memory is only tested.
 - No carrier is used twice, no milestone is told twice, and every memory comes before the wedding
   and before its station was demolished.
 - A place is one station, however many lines visit it. The lines are linked from stop to stop and on
   to Ah, and the only other link leads out to Bless You. So lines that share a place share its
   station, and no line is linked to a place that its story doesn't visit.
-- Retelling a story with given names, town and dates keeps its lines, stops, memories, carriers and
-  closures. The wedding is in the given month, and each given birth is in its given year. Every
-  other date moves by the same whole years, the most that don't take the invented wedding past that
-  month.
-- A given birth isn't after the wedding or that person's death, and neither of the couple's is after
-  they met. Where either year is given, Father and Mother are older than the bride and the niece,
-  and Nana and Grandad are older than the groom. Retelling is never refused without `--born`.
-- There's one fare zone for each phrase, and each is deeper than its name is tall. None is deeper
-  than the one outside it, and the outermost is deeper than the innermost.
+- Putting a real couple into a story keeps its lines, stops, memories, carriers and closures. The
+  wedding is in the given month, and each given birth is in its given year. All the other dates move
+  by the same whole number of years, to bring the invented wedding as near to that month as it can
+  come without passing it.
+- A year of birth is refused if it's after the wedding or that person's death, or has one of the
+  couple born after they met. It's also refused unless it leaves Father and Mother older than the
+  bride and the niece, and Nana and Grandad older than the groom. Only `--born` can make a story be
+  refused. Nothing proves that people are old enough for their memories, and with `--born` they may
+  not be.
+- There are as many fare zones as phrases, and each has room for the height of its words. No zone is
+  deeper than the one outside it, and if there are several, the outermost is deeper than the
+  innermost. That each has the right phrase is only tested, and a long word may be broken anywhere.
 
 The compiler also checks that a map is made from its seed and options alone, with no clock, file or
 fresh random number.
 
 **Checked on every run,** which would stop before it drew a map that failed
-- Each link's track runs unbroken between its two stations, and keeps off all the others. Each
-  label's box is big enough for its rows.
+- Each track runs unbroken between its two stations, and keeps off every other station. Each label
+  has room for its rows.
 - No label, district name or river name touches a track, a station or another of them, and the strip
-  that holds the vow is kept clear too. Tracks meet only at a station of both. It's proved that
-  the boxes and the tracks' middle lines which pass share no whole-pixel point that they shouldn't.
-  That the checks leave room for a track's width is only tested.
-- Each station's name is nearer to its own ring than to any other, Ah's included. It's proved that a
-  name which passes is, measuring from the box around the name to each ring's edge. That the box is
-  where the name is drawn is only tested, and so is Ah's own name, which is inside its ring.
-- The story gets a second look too, which includes that each memory is in its season.
+  that holds the vow is kept clear too. Tracks meet only at a station of both.
+- Each station's name is nearer to its own ring than to any other, Ah's included. Ah's own name,
+  which is inside its ring, is only tested.
+- Each memory is in its season.
+
+These checks take words as a box and a track as its middle line. It's proved, to the whole pixel,
+that the checks for touching and for nearness let nothing wrong through. That the words are drawn in
+their boxes, and that there's room for a track's width, is only tested.
 
 **Only tested**
 - That Who's Who prints the family's dates, and that no memory's words contradict them.
