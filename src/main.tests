@@ -157,3 +157,17 @@ test "with no seed, the town is one that the births fit, if there is one" with s
     expect read_file("map.svg") is none
   })
 }
+
+// With this wedding, map 91's couple meet in September 2016.
+test "a bride or groom who'd be under 18 when they meet is refused" with scenarios {
+  set_time_limit(120s)
+  with_tool(() => {
+    (born, role) = each(("bride=2003", "bride"), ("bride=1998 --born groom=1999", "groom"))
+    refused = run_command("--seed 91 --text --wedding 2027-06 --born {born}")
+    expect refused.exit_code == 2 and refused.stdout == ""
+    expect refused.stderr.contains(
+      "--born doesn't fit the story: the {role} has to be born by 1998"
+    )
+    expect refused.stderr.contains("to be 18 at the couple's meeting in 2016")
+  })
+}
