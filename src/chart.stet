@@ -27,6 +27,7 @@ pub type Chart {
   // Only a Chart can be drawn, so these hold of every map.
   claim @story.holds_together() and @story.has_pollen_and_dust() and are_five_lines(@story.journeys)
   claim are_unique(@network.nodes) and @network.follows(@story.journeys)
+  claim @story.family.met_as_adults()
 
 // About half of all tries work out. A story that fails this often is given up for another.
 const tries_per_story = 3

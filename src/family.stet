@@ -102,6 +102,12 @@ pub fn invent(edit rng: Rng) -> Family {
   }
 }
 
+// Neither of the couple is under 18 in the year that they meet, by the years in Who's Who.
+pub spec fn Family.met_as_adults(self) -> Bool {
+  year(@met) - year(@lives[Int(Role.bride)].born) >= 18
+    and year(@met) - year(@lives[Int(Role.groom)].born) >= 18
+}
+
 // So whoever can come to the wedding still can if it's put off.
 pub spec fn Family.has_no_death_to_come(self) -> Bool {
   every life in @lives {
@@ -148,6 +154,7 @@ spec fn Life.repeats(self, other: Life, shift: Int, birth: Int?) -> Bool {
 
 pub fn Family.redated(self, wedding: Month) -> Family {
   claim result.wedding == wedding and result.repeats(self, @shift_for(wedding), Map())
+  claim if @met_as_adults() { result.met_as_adults() }
 
   shift = @shift_for(wedding)
   Family {

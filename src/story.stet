@@ -61,13 +61,16 @@ pub spec fn Story.has_pollen_and_dust(self) -> Bool {
 
 // All that a story needs before it can be drawn.
 pub spec fn Story.is_sound(self) -> Bool {
-  @holds_together() and @has_pollen_and_dust() and routes.are_five_lines(@journeys)
+  @holds_together()
+    and @has_pollen_and_dust()
+    and routes.are_five_lines(@journeys)
+    and @family.met_as_adults()
 }
 
 pub fn invent(edit rng: Rng) -> Story {
   claim is_consistent(result)
   claim result.holds_together() and result.has_pollen_and_dust()
-  claim routes.are_five_lines(result.journeys)
+  claim routes.are_five_lines(result.journeys) and result.family.met_as_adults()
 
   household = family.invent(edit rng)
   var found: List<Journey>? = none
@@ -233,7 +236,7 @@ pub fn Story.redated(self, wedding: Month) -> Story {
 // The wedding may be put off by more than the past is, since nobody dies in the meantime.
 proof fn stays_sound(later: Story, story: Story, shift: Int) {
   require story.is_sound() and later.repeats(story, shift, Map())
-  require later.family.wedding >= story.family.wedding + shift
+  require later.family.wedding >= story.family.wedding + shift and later.family.met_as_adults()
   claim later.is_sound()
 
   routes.still_repeat_nothing(later.journeys, story.journeys, shift)
@@ -255,7 +258,7 @@ proof fn stays_sound(later: Story, story: Story, shift: Int) {
 // A birth can move to any time before that person's first memory.
 pub proof fn bears_births(real: Story, story: Story, births: Births) {
   require story.is_sound() and real.family.repeats(story.family, 0, births)
-  require real.family.wedding == story.family.wedding
+  require real.family.wedding == story.family.wedding and real.family.met_as_adults()
   require identical(real.journeys, story.journeys) and identical(real.stations, story.stations)
   require every role: Role {
     if births.has(role) {
