@@ -1,11 +1,7 @@
 # Notes
 
 ## Open questions about the spec
-- What should `--born` do with a year that the map's story can't have, such as a niece who's born
-  after a memory of her? The ticket lets neither the year nor the story change, and rule 2 forbids
-  printing both. So it's refused for that map, like any other wrong `--born`.
-- How young is too young? The ticket gives no ages, so only what can't be true is refused. The ages
-  are under "Other rules". A couple who met as children are accepted, and so is a Nana of 170.
+None.
 
 ## Rules that must always hold
 1. Every line is a journey: its memories are in order, and whatever carries the speck away from one
@@ -35,6 +31,7 @@
 12. An invented name never equals a given one, or another invented one.
 13. A year of birth that was given is the one that's shown. It changes no other date, and nothing on
     the poster but Who's Who.
+14. On every map that's drawn, both of the couple are at least 18 in the year that they meet.
 
 ## Other rules
 - Each line has five or six stops before Ah. A map has three or four interchanges, and up to five
@@ -68,10 +65,11 @@
   Joiners are allowed. An invisible letter doesn't count as a letter.
 - A wrong `--name` or `--born` is refused even if a later one gives that role again. But only the
   last year for a role has to fit the story.
-- A given year fits the story unless it would have someone:
-  - born after the wedding, or after their own death, or one of the couple born after they met
+- A given year that doesn't fit the story is refused. Nobody is too old, so a year fits unless it
+  would have someone:
+  - born after the wedding, or after their own death
   - under 3 in a memory that has them or something of theirs, the wedding's memories included
-  - under 16 at their own wedding
+  - under 18 in the year that they meet, if they're the bride or the groom
   - less than 12 years older for each generation, by the years in Who's Who. Father and Mother are
     one above the bride and two above the niece, and Nana and Grandad are two above the groom.
 - Only the year of a birth is given, so an age is the one that's reached in that calendar year.

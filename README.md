@@ -38,7 +38,7 @@ Find a map whose story you like, and then put in the names, the town and the dat
 
 **The rest is still invented, so read it before you give it.** Her father has always died, Grandad
 sometimes has, and any year of birth that you don't give is made up. The memories keep their dates
-whatever the ages, so a young couple may have met, or set up home, while they were still children.
+whatever the ages.
 
 - `--name ROLE=NAME` may be repeated. The roles are `bride`, `groom`, `bride-surname`,
   `groom-surname`, `father`, `mother`, `sister`, `niece`, `aunt`, `nana`, `grandad`, `best-man`,
@@ -56,6 +56,9 @@ whatever the ages, so a young couple may have met, or set up home, while they we
   her, say, or a bride who's older than Mother. Give the real `--wedding` and the other person's
   year too, or try another map. Without `--seed`, a town that fits is looked for. NOTES.md has the
   exact rules.
+- The bride and groom have to be at least 18 in the year that they meet, which is seven or more
+  years before the wedding. So **nobody who marries before 25 fits any map:** leave that year of
+  birth out. It's the age that's reached in the wedding's calendar year that counts.
 
 The map's number keeps its story, though stations may move to make room for the names. Very long
 names take a few seconds, and may make the sheet larger.
@@ -86,11 +89,11 @@ look at yours, above all if it has Hebrew or Arabic names.
   wedding is in the given month, and each given birth is in its given year. All the other dates move
   by the same whole number of years, to bring the invented wedding as near to that month as it can
   come without passing it.
-- A year of birth is refused if it's after the wedding or that person's death, or has one of the
-  couple born after they met. It's also refused unless it leaves Father and Mother older than the
-  bride and the niece, and Nana and Grandad older than the groom. Only `--born` can make a story be
-  refused. Nothing proves that people are old enough for their memories, and with `--born` they may
-  not be.
+- Both of the couple are at least 18 in the year that they meet.
+- A year of birth is refused if it's after the wedding or that person's death. It's also refused
+  unless it leaves Father and Mother older than the bride and the niece, and Nana and Grandad older
+  than the groom. Only `--born` can make a story be refused. Nothing proves that the others are old
+  enough for their memories, and with `--born` they may not be.
 - There are as many fare zones as phrases, and each has room for the height of its words. No zone is
   deeper than the one outside it, and if there are several, the outermost is deeper than the
   innermost. That each has the right phrase is only tested, and a long word may be broken anywhere.

@@ -4,27 +4,24 @@ import ./calendar { Month, year }
 import ./family { Births, Family, Role, infancy_months }
 import ./story { Story }
 
-// Nobody could marry any younger in England, in the years that a wedding can be given.
-const marrying_age = 16
+// The couple's memories are of grown-ups, from the time that they meet.
+const courting_age = 18
 
 // What someone has to be born in time for, and how old they have to be by then. A refusal gives
 // the first that's missed, so the wedding, which asks least, comes last.
 pub table Event | age: Int            | words: LogLine {
-  death         | 0                   | "his death"
-  marriage      | marrying_age        | "a marriage"
-  meeting       | 0                   | "the couple's meeting"
-  first_memory  | infancy_months / 12 | "a memory"
-  wedding       | 0                   | "the wedding"
+  death         | 0                   | "for his death"
+  meeting       | courting_age        | "to be {courting_age} at the couple's meeting"
+  first_memory  | infancy_months / 12 | "for a memory"
+  wedding       | 0                   | "for the wedding"
 }
 
 // Returns none if it's no part of this person's life.
 fn Event.month_for(self, role: Role, tale: Story) -> Month? {
-  is_marrying = role is :bride | :groom
   match self {
     :death => tale.family.life(role).died
     :wedding => tale.family.wedding
-    :meeting => if is_marrying { tale.family.met } else { none }
-    :marriage => if is_marrying { tale.family.wedding } else { none }
+    :meeting => if role is :bride | :groom { tale.family.met } else { none }
     :first_memory => tale.first_memory_of(role)
   }
 }
@@ -53,7 +50,7 @@ pub spec fn are_possible(given: Births, family: Family) -> Bool {
     (if given.has(role) {
       life.born <= family.wedding
         and not (life.died is some(died) and died < life.born)
-        and not (role is :bride | :groom and family.met < life.born)
+        and not (role is :bride | :groom and year(family.met) - year(life.born) < 18)
     })
       and every elder: Role {
         if is_ancestor(elder, role) and (given.has(role) or given.has(elder)) {

@@ -24,15 +24,15 @@ test "the invented years always fit" (seed: u32) {
 test "nobody is born after their death, their meeting or the wedding" {
   expect map_12().verdict([(:father, 1993)]) == :too_late(:father, :death, 1992)
   expect story_of(4).verdict([(:grandad, 1996)]) == :too_late(:grandad, :death, 1995)
-  expect map_12().verdict([(:groom, 1990)]) == :too_late(:groom, :marriage, 1998)
+  expect map_12().verdict([(:groom, 1990)]) == :too_late(:groom, :meeting, 1989)
   expect map_12().verdict([(:niece, 1999)]) == :too_late(:niece, :wedding, 1998)
   expect map_12().verdict([(:niece, 1998)]) is none
 }
 
-test "the couple may meet as children, but not marry as children" {
+test "the couple have to be 18 in the year that they meet" {
   role = each(Role.bride, Role.groom)
-  expect map_12().verdict([(role, 1982)]) is none
-  expect map_12().verdict([(role, 1983)]) == :too_late(role, :marriage, 1998)
+  expect map_12().verdict([(role, 1971)]) is none
+  expect map_12().verdict([(role, each(1972, 1982, 1983))]) == :too_late(role, :meeting, 1989)
 }
 
 test "Tilly has to be three by her memory of July 2006, on map 67" {
@@ -98,7 +98,7 @@ fn could_be_true(tale: Story, born: Map<Role, Int>) -> Bool {
   }
 
   later_parent = max(born[:father], born[:mother])
-  max(born[:bride], born[:groom]) <= min(year(tale.family.met), wedding - 16)
+  max(born[:bride], born[:groom]) <= year(tale.family.met) - 18
     and born[:bride] - later_parent >= 12
     and born[:niece] - later_parent >= 24
     and born[:groom] - max(born[:gran], born[:grandad]) >= 24

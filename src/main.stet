@@ -3,6 +3,7 @@ import io
 import random
 import system
 import ./chart
+import ./family
 import ./particulars { Particulars, Refusal }
 import ./poster
 import ./story
@@ -39,9 +40,10 @@ Options is cli.Cli {
 // A seed that's chosen for the user is short enough to copy from the map.
 const fresh_seeds = 1_000_000
 
-// An invented wedding is in one of 41 years, so this is enough to find a town if only one year
-// suits.
+// An invented wedding is in one of 41 years, and a couple of 25 fit only one town in nine. So these
+// are enough to find a town for them, even if only one year suits.
 const fresh_tries = 1000
+const seeds_per_try = 20
 
 fn main() -> u8 {
   options = cli.read<Options>("sneeze") catch e { return cli.report(e) }
@@ -80,7 +82,7 @@ fn compose_fresh(supplied: vow.Phrases?, given: Particulars, as_text: Bool) -> T
   var tries = 0
   loop {
     tries += 1
-    seed = u64(Random.below(fresh_seeds))
+    seed = likely_seed(given)
     {
       // A map usually tells the first story that its seed invents, and that's quick to try.
       var rng = random.new(seed)
@@ -92,6 +94,17 @@ fn compose_fresh(supplied: vow.Phrases?, given: Particulars, as_text: Bool) -> T
       }
     }
   }
+}
+
+// A story begins with its family, which is far quicker to invent than the rest.
+fn likely_seed(given: Particulars) -> u64 {
+  seeds = List.filled_by(seeds_per_try, _ => u64(Random.below(fresh_seeds)))
+  likely = seeds.first_where(seed => {
+    var rng = random.new(seed)
+    not given.are_too_young_for(family.invent(edit rng))
+  })
+
+  likely else seeds[0]
 }
 
 // It can't reach the clock, fresh random numbers or anything else outside, so a seed repeats.

@@ -143,14 +143,14 @@ test "a birth that contradicts the story is refused, with the reason" with scena
   })
 }
 
-// Few invented weddings are late enough for this bride.
+// Only one town in 369 has its couple meet late enough for this bride.
 test "with no seed, the town is one that the births fit, if there is one" with scenarios {
   set_time_limit(120s)
   with_tool(() => {
-    fresh = run_command("--text --born bride=2008").stdout
-    expect fresh.contains(" (b. 2008) and ")
+    fresh = run_command("--text --born bride=2001").stdout
+    expect fresh.contains(" (b. 2001) and ")
     (_, some(number)) = fresh.lines()[0].cut_text(" (Map No. ") else panic("it has a number")
-    expect run_command("--seed {number.trim_suffix(")")} --text --born bride=2008").stdout == fresh
+    expect run_command("--seed {number.trim_suffix(")")} --text --born bride=2001").stdout == fresh
 
     refused = run_command("--out map.svg --born bride=1990 --born mother=1995")
     expect refused.exit_code == 2 and refused.stdout == "" and refused.stderr.contains("--born")
@@ -169,5 +169,16 @@ test "a bride or groom who'd be under 18 when they meet is refused" with scenari
       "--born doesn't fit the story: the {role} has to be born by 1998"
     )
     expect refused.stderr.contains("to be 18 at the couple's meeting in 2016")
+  })
+}
+
+test "with no seed, a bride of 25 is found a town, and one of 24 is told why not" with scenarios {
+  set_time_limit(120s)
+  with_tool(() => {
+    fresh = run_command("--text --wedding 2027-06 --born bride=2002").stdout
+    expect fresh.contains(" (b. 2002) and ") and fresh.contains(" 2020, and first quarrelled")
+
+    refused = run_command("--text --wedding 2027-06 --born bride=2003")
+    expect refused.exit_code == 2 and refused.stderr.contains("to be 18 at the couple's meeting")
   })
 }

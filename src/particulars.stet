@@ -1,9 +1,9 @@
 // What's been given of a real wedding, to go in place of what was invented.
 import system
 import unicode
-import ./births { Contradiction, are_possible, contradiction }
-import ./calendar { Month, month_of }
-import ./family { Births, Role, dated_roles }
+import ./births { Contradiction, Event, are_possible, contradiction }
+import ./calendar { Month, month_of, year }
+import ./family { Births, Family, Role, dated_roles }
 import ./naming { Part }
 import ./story { Story, bears_births, is_consistent }
 
@@ -117,10 +117,16 @@ pub fn Particulars.retell(self, invented: Story) -> Story {
   tale
 }
 
+// A quick way to pass over most of the towns that a young couple don't fit.
+pub fn Particulars.are_too_young_for(self, invented: Family) -> Bool {
+  met = invented.met + invented.shift_for(@wedding else invented.wedding)
+  @births.any((role, born) => role is :bride | :groom and year(met) - born < Event.meeting.age)
+}
+
 fn explained(found: Contradiction) -> LogLine {
   match found {
     :too_late(role, event, year) => {
-      "the {word_for(role)} has to be born by {year - event.age}, for {event.words} in {year}"
+      "the {word_for(role)} has to be born by {year - event.age}, {event.words} in {year}"
     }
     :too_close(kin) => {
       (elder, younger) = (word_for(kin.elder), word_for(kin.younger))

@@ -137,3 +137,23 @@ test "a birth changes its own year, which the wedding doesn't move, and nothing 
   expect tale.text(0).count("{lead}{real}") == 1
   expect tale.text(0) == usual.text(0).replace("{lead}{life.born / 12}", "{lead}{real}")
 }
+
+test "nobody who marries before 25 fits any map" (seed: u32, wedding: WeddingMonth) {
+  births = Map.of_pairs([(each(Role.bride, Role.groom), wedding / 12 - 24)])
+  expect Particulars { wedding, births }.retell(story_of(seed)) fails Refusal { .. }
+}
+
+test "a town is passed over quickly just if the couple are too young for it" (
+  seed: u32,
+  wedding: WeddingMonth,
+) {
+  invented = story_of(seed)
+  for age in 24..=29 {
+    given = Particulars { wedding, births: Map.of_pairs([(Role.groom, wedding / 12 - age)]) }
+    if given.are_too_young_for(invented.family) {
+      expect given.retell(invented) fails Refusal { .. }
+    } else {
+      expect given.retell(invented).family.wedding == wedding
+    }
+  }
+}

@@ -115,6 +115,12 @@ CASES = [
         "I, Hattie,/have been ready since 1965,/and",
         4087386434,
     ),
+    (
+        ["--seed", "91", "--wedding", "2027-06", "--born", "bride=1998", "--born", "groom=1998"],
+        "Ticklebridge Spa, June 2027 (Map No. 91)",
+        "I promise you, Tom,/my mornings and my evenings,/the warm side of the bed,/the last word on Sundays,/the truth when it will help,/and all that I h—",
+        1780335236,
+    ),
 ]
 
 for arguments, heading, phrases, checksum in CASES:
