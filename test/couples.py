@@ -9,10 +9,8 @@ import sys
 from xml.etree import ElementTree
 
 from maps import check_lines, check_names, check_own_rings, check_zones, directions, text_boxes
-from sheet import SVG, draw, groups, numbers, run, words
+from sheet import ROLES, SVG, draw, groups, numbers, run, words
 from stories import check_closures, check_river, possible_labels, read_story
-
-ROLES = "bride groom bride-surname groom-surname father mother sister niece aunt nana grandad best-man neighbour dog".split()
 
 # Each is a town, and a name for each role. The first is the owner's example.
 LONG = "Sutton-under-Whitestonecliffe and Thirsk", [

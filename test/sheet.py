@@ -6,6 +6,7 @@ import subprocess
 import xml.etree.ElementTree as ElementTree
 
 SVG = "{http://www.w3.org/2000/svg}"
+ROLES = "bride groom bride-surname groom-surname father mother sister niece aunt nana grandad best-man neighbour dog".split()
 
 
 def run(*arguments):
