@@ -32,6 +32,9 @@ None.
 13. A year of birth that was given is the one that's shown. It changes no other date, and nothing on
     the poster but Who's Who.
 14. On every map that's drawn, both of the couple are at least 18 in the year that they meet.
+15. Wherever a name or a town is drawn, it reads as in its own script, with its own marks at the
+    right ends. The English words, years and punctuation around it keep their order from the left.
+    A first name and surname that both run from the right do so together.
 
 ## Other rules
 - Each line has five or six stops before Ah. A map has three or four interchanges, and up to five
@@ -60,6 +63,10 @@ None.
 - A phrase runs the way that its letters do, so Hebrew and Arabic are read from the right. One with
   letters of both kinds, such as a name, runs the way that most of the vow's words do. In that
   count, `[bride]` and `[groom]` are one word each, read from the left, whatever names are given.
+  A phrase that's only Hebrew or Arabic names also runs the way that the vow does.
+- A name with letters of both kinds runs the way that its first letter does. In a vow, a name runs
+  on into any words in its own direction that follow it, and a Latin name keeps its order in a
+  Hebrew or Arabic phrase. A name that's only typed in the vow, and not given, is an ordinary word.
 - In a name or a town, any of Unicode's spaces counts as a space. A tab or a line feed is a control
   character, even at an end, and so are the codes that embed, override or isolate a direction.
   Joiners are allowed. An invisible letter doesn't count as a letter.

@@ -65,8 +65,8 @@ names take a few seconds, and may make the sheet larger.
 
 ## What's sure
 The proofs are about the story and the plan of its map. Reading the options and passing them on is
-only tested, and so are the words and the SVG. No test looks at a poster as a browser draws it, so
-look at yours, above all if it has Hebrew or Arabic names.
+only tested, and so are the words and the SVG. Only the order of the letters is tested as a
+browser draws it, so look at your poster.
 
 **Proved** of every map, whatever names, town, date and years of birth are given
 - There are five lines, each for its own speck, with five or six stops. A line starts at its speck's
@@ -135,6 +135,8 @@ their boxes, and that there's room for a track's width, is only tested.
   the same, and that they leave the built-in vow and its splitting alone.
 - That long names are whole, and stay inside Ah's ring, the banner, the panels and their zones.
   test/couples.py reads such posters, and allows each ten seconds.
+- That Hebrew and Arabic names, and the words around them, are in their right order. test/reading.py
+  asks Chromium where it draws each character, and is skipped if there's no Chromium.
 - That old numbers keep their stories. slow/towns.py tries maps 0 to 399, and the gate doesn't run
   it.
 - That a town is found at all, and room in it for given names. Each search goes on until it has one.

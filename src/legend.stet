@@ -35,7 +35,7 @@ pub fn banner(story: Story, seed: u64, top: Int) -> Html {
     "{family.called(:bride)} {family.surname} and {family.called(:groom)} {family.groom_surname}"
   subtitle = "How every speck got to the wedding of {couple}, {date(family.wedding)}"
   subtitle_style = Style { face: :italic, size: 32, colour: "#e9c979" }
-  title.add_row(subtitle, subtitle_style.fitting(subtitle, subtitle_width))
+  title.add_row(subtitle, subtitle_style.fitting(subtitle, subtitle_width), family.names())
 
   edge = ground.half_width + ground.margin
   var parts: List<Html> = [svg.rectangle(Point { x: -edge, y: top }, 2 * edge, banner_height, ink)]
@@ -55,7 +55,8 @@ fn town_heading(town: Str, max_width: Int) -> Block {
 
   // Spaced letters aren't squeezed to fit, so they'd collide if they were wider than was guessed.
   tracking = if lettering.is_estimated(capitals) { 0 } else { plate_style.tracking }
-  Block.of(capitals, Style { ..plate_style, size: 44, tracking }.fitting(capitals, max_width))
+  style = Style { ..plate_style, size: 44, tracking }
+  Block.of(capitals, style.fitting(capitals, max_width), [capitals])
 }
 
 // Something that's been drawn, and how far down the sheet it goes.

@@ -200,7 +200,8 @@ fn Style.wrap_evenly(self, text: Str, max_width: Int, names: [Text] = []) -> Lis
   rows
 }
 
-// A row's `top` is measured from the top of its block. A `plate` is a colour to put behind it.
+// A row's `top` is measured from the top of its block. A `plate` is a colour to put behind it. Its
+// text may have codes from `direction.marked`, which take no room.
 pub data Row { text: Text, style: Style, top: Int, width: Int, plate: Text? = none }
 
 // Rows of text, one under another.
@@ -212,21 +213,28 @@ pub type Block {
 
 pub fn Block.new() -> Block { Block {} }
 
-pub fn Block.of(text: Str, style: Style) -> Block {
+pub fn Block.of(text: Str, style: Style, names: [Text] = []) -> Block {
   var block = Block {}
-  block.add_row(text, style)
+  block.add_row(text, style, names)
   block
 }
 
-pub fn Block.add_row(edit self, text: Str, style: Style) {
-  width = style.width(text)
-  @rows.push(Row { text, style, top: @height, width })
-  @width = max(@width, width)
-  @height += style.height()
+pub fn Block.add_row(edit self, text: Str, style: Style, names: [Text] = []) {
+  @add_rows([text], text, style, names)
+}
+
+// The rows are cut from `text`.
+fn Block.add_rows(edit self, rows: [Text], text: Str, style: Style, names: [Text]) {
+  for i, marked in direction.marked(rows, text, style.direction, names) {
+    width = style.width(rows[i])
+    @rows.push(Row { text: marked, style, top: @height, width })
+    @width = max(@width, width)
+    @height += style.height()
+  }
 }
 
 pub fn Block.add_wrapped(edit self, text: Str, style: Style, max_width: Int, names: [Text] = []) {
-  for row in style.wrap_evenly(text, max_width, names) { @add_row(row, style) }
+  @add_rows(style.wrap_evenly(text, max_width, names), text, style, names)
 }
 
 // Like `add_wrapped`, but smaller if a name would otherwise make a row too wide.

@@ -18,7 +18,7 @@ pub fn render(invented: Chart, given: Particulars, phrases: Phrases, seed: u64) 
   // A wholly invented map keeps the rows that it was published with, even if they break a name.
   // Births don't count, since they change only Who's Who.
   is_invented = given == Particulars { births: given.births }
-  people = if is_invented { List<Text>() } else { chart.story.family.names() }
+  people = if is_invented { List<Text>() } else { chart.story.family.names() + [chart.story.town] }
   usual_direction = direction.of_most_words(phrases.join(" "))
   plan = zones.plan(vow.spoken(phrases, chart.story.family), usual_direction, people)
 
@@ -30,9 +30,10 @@ pub fn render(invented: Chart, given: Particulars, phrases: Phrases, seed: u64) 
   // below their full size.
   scale = min(drawing.zone_scale(plan), F64(chart.memory_size) / F64(memory_style.size))
   (shown_width, shown_height) = ((F64(width) / scale).round(), (F64(height) / scale).round())
+  title = "All Lines to the Sneeze: {chart.story.town}"
   sheet: Html = """
     <svg xmlns='http://www.w3.org/2000/svg' viewBox='{left} {top} {width} {height}' width='{shown_width}' height='{shown_height}'>
-    <title>All Lines to the Sneeze: {chart.story.town}</title>
+    <title>{direction.marked([title], title, :from_left, [chart.story.town])[0]}</title>
     <rect x='{left}' y='{top}' width='{width}' height='{height}' fill='{svg.paper}'/>
     {legend.banner(chart.story, seed, top)}{drawing.map(chart, plan)}{panels.drawn}</svg>
 

@@ -35,7 +35,7 @@ pub spec fn tighten_toward_ah(zones: [Zone]) -> Bool {
 }
 
 // Returns the zones from Ah outward. A phrase runs in `usual_direction` unless its letters all go
-// one way. `people` are the names whose words mustn't be broken.
+// one way. `people` are the names that it may have, the town's among them.
 pub fn plan(phrases: Phrases, usual_direction: Direction, people: [Text]) -> List<Zone> {
   claim result.size == phrases.size and tighten_toward_ah(result)
 
@@ -61,7 +61,7 @@ fn plan_with(
       face: :italic,
       size,
       colour: "#5b4a33",
-      direction: direction.of_letters(phrase) else usual_direction,
+      direction: direction.of_phrase(phrase, usual_direction, people),
     }
 
     name.add_within(phrase, style, ground.aisle_width(distance), people)

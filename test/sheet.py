@@ -26,7 +26,8 @@ def numbers(text):
 
 
 def words(group):
-    return [text.text for text in group.iter(SVG + "text")]
+    """The rows, without the codes that keep a name in order. test/reading.py checks those."""
+    return [re.sub("\u202c[\u200e\u200f]?|[\u202a\u202b]", "", text.text) for text in group.iter(SVG + "text")]
 
 
 def disc(group):
