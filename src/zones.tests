@@ -39,3 +39,58 @@ test "a long name keeps its words whole, even at the narrow end of the aisle" {
   expect written.width <= ground.aisle_width(0) and written.rows[1].style.size >= 12
   expect spell_out(written.rows[1..].map(row => row.text), phrase, name)
 }
+
+// Whatever is made of these can only be broken where one ends and the next begins.
+table Piece  | start: Str | letter: Str | end: Str {
+  hyphenated | ""         | "n"         | "-"
+  dashed     | ""         | "W"         | "—"
+  ranged     | ""         | "e\u{301}"  | "–"
+  listed     | ""         | "ж"         | ","
+  trailing   | "l'"       | "o"         | "..."
+  bracketed  | "("        | "m"         | "!)"
+  quoted     | "“"        | "o"         | ",”"
+  numbered   | "1,"       | "0"         | "x;"
+  french     | ""         | "é"         | " ! "
+  spaced     | ""         | "a"         | ". "
+  korean     | ""         | "한"        | "…"
+  arabic     | ""         | "ب"         | "،"
+  hanzi      | "永"       | ""          | "、"
+  closed     | "誓"       | ""          | "。」"
+  opened     | "「の"     | ""          | "」？"
+}
+
+fn Piece.spelled(self, length: u8) -> Text {
+  room = 30 - @start.char_count() - @end.char_count()
+  "{@start}{@letter.repeat(1 + Int(length) % room)}{@end}"
+}
+
+// How much of the text has been written by the end of each part.
+fn ends(parts: [Text]) -> List<Int> {
+  var total = 0
+  parts.map(part => {
+    total += part.replace(" ", "").size
+    total
+  })
+}
+
+test "no piece of up to 30 characters is cut, in any zone, and every row fits" (
+  phrases: List<List<(Piece, u8)>>,
+) {
+  pieces = phrases
+    .filter(phrase => not phrase.is_empty())
+    .map(phrase => phrase.map(((piece, length)) => piece.spelled(length)))
+  vow = Phrases.of(pieces.map(phrase => "{phrase.join("").trim()}")) else return
+  for i, zone in plan(vow, :from_left, []).reversed() {
+    rows = zone.name.rows.filter(row => row.style.face == :italic).map(row => row.text)
+    expect rows.join("").replace(" ", "") == vow[i].replace(" ", "")
+    expect ends(rows).all(end => ends(pieces[i]).has(end))
+    expect zone.name.width <= ground.aisle_width(zone.inner)
+  }
+}
+
+test "Chinese and Japanese are broken between characters, but not before what closes them" {
+  ending = each("。", "、", "！？", "」", "。』", "……", "——", ",", "）", "”")
+  phrase = "{each("誓", "の", "ン").repeat(each(1..20))}{ending}".repeat(2)
+  rows = plan([phrase], :from_left, [])[0].name.rows[1..]
+  expect rows.all(row => row.style.size == 24 and not ending.contains(row.text.first_bytes(3)))
+}

@@ -23,3 +23,8 @@ found = zones("I promise,always,forever|my one-and-only—[groom].|to love you�
 assert found == [
     "I promise,always,forever", "my one-and-only—Tom.", "to love / you—unconditionally,", "incondizionatamente."
 ], found
+
+# A word of over 30 characters may be cut anywhere but in a name, whether that was given or not.
+for before in range(8, 14):
+    [rows] = zones("m" * (before % 2) + "o" * before + "[groom]o[bride]" + "o" * 30)
+    assert "Tom" in rows and "Hattie" in rows, rows
