@@ -2,6 +2,7 @@
 import random { Rng }
 import unicode
 import ./family { Family }
+import ./marks { has_word, is_closer, is_in_word, is_pause, is_punctuation, is_visible }
 
 pub type Phrases = List<Text> where it.size > 0
 
@@ -53,17 +54,6 @@ pub fn phrases(vow: Str) -> Phrases? {
   parts = marked.filter(part => part.chars.any(is_visible))
   if parts.size == 1 and not vow.contains("|") { join_strays(punctuated(parts[0])) } else { parts }
 }
-
-fn is_visible(char: Char) -> Bool {
-  not char.is_space() and not unicode.is_default_ignorable(char)
-}
-
-// Numbers and symbols, such as a heart, count as words.
-fn is_in_word(char: Char) -> Bool { is_visible(char) and not is_punctuation(char) }
-
-fn has_word(text: Str) -> Bool { text.chars.any(is_in_word) }
-
-fn is_punctuation(char: Char) -> Bool { unicode.category(char).label.starts_with("P") }
 
 // Joins each piece that has no word to the one before it, or at the start to the one after.
 fn join_strays(pieces: [Text]) -> List<Text> {
@@ -168,20 +158,8 @@ fn is_capital(text: Str) -> Bool {
   unicode.grapheme_count(text) == 1 and unicode.category(text.char_list()[0]) is :uppercase_letter
 }
 
-// The first and last code points of each range of them, in order.
-const terminal_marks: List<Int> =
-  unicode.property_ranges("Terminal_Punctuation") else panic("Unicode has this property")
-
-fn is_pause(char: Char) -> Bool {
-  char is '…' | '—' or terminal_marks.chunks(2).any(range => range[0] <= Int(char) <= range[1])
-}
-
 // Chinese and Japanese put no space after their pauses.
 fn is_wide(pause: Char) -> Bool { unicode.char_width(pause) == 2 }
-
-fn is_closer(char: Char) -> Bool {
-  unicode.category(char) is :close_punctuation | :final_punctuation
-}
 
 // Whether this belongs with the pause that it's straight after. A quote that opens in Chinese
 // closes in German.

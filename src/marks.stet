@@ -1,0 +1,25 @@
+// Tells a vow's words from its punctuation.
+import unicode
+
+pub fn is_visible(char: Char) -> Bool {
+  not char.is_space() and not unicode.is_default_ignorable(char)
+}
+
+// Numbers and symbols, such as a heart, count as words.
+pub fn is_in_word(char: Char) -> Bool { is_visible(char) and not is_punctuation(char) }
+
+pub fn has_word(text: Str) -> Bool { text.chars.any(is_in_word) }
+
+pub fn is_punctuation(char: Char) -> Bool { unicode.category(char).label.starts_with("P") }
+
+// The first and last code points of each range of them, in order.
+const terminal_marks: List<Int> =
+  unicode.property_ranges("Terminal_Punctuation") else panic("Unicode has this property")
+
+pub fn is_pause(char: Char) -> Bool {
+  char is '…' | '—' or terminal_marks.chunks(2).any(range => range[0] <= Int(char) <= range[1])
+}
+
+pub fn is_closer(char: Char) -> Bool {
+  unicode.category(char) is :close_punctuation | :final_punctuation
+}
