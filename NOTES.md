@@ -13,7 +13,7 @@ None.
 4. Every name can be read: no track, station or other name touches it. A station's name is nearer
    to its own ring than to any other, Ah's included, from the name itself to the ring's edge.
    Whatever names are given, no words are cut short or run out of Ah's ring, the banner, a panel or
-   the sheet, and a name's word of up to 15 characters is never broken across rows.
+   the sheet. A name's word of up to 15 characters, given or invented, is never broken across rows.
 5. The Pollen Line starts under the lime trees, at the first quarrel. The Dust Line starts in her
    late father's wardrobe, and leaves by the borrowed jacket. One thin line leaves Ah, for Bless
    You.
@@ -35,6 +35,10 @@ None.
 15. Wherever a name or a town is drawn, it reads as in its own script, with its own marks at the
     right ends. The English words, years and punctuation around it keep their order from the left.
     A first name and surname that both run from the right do so together.
+16. In any zone, a word that's too wide for a row may break after its own hyphen, dash or pause. A
+    piece between those, of up to 30 characters with its closing punctuation, is never cut, and the
+    phrase is set smaller instead. Chinese and Japanese may break between characters, but not before
+    closing punctuation.
 
 ## Other rules
 - Each line has five or six stops before Ah. A map has three or four interchanges, and up to five
@@ -83,8 +87,13 @@ None.
 - With `--born` and no `--seed`, the new town is one that the years fit. They're refused if none of
   the towns that are tried will do.
 - The two surnames can clash like any other names, but the town can't. Accents count in a clash.
-- A name's longer word is broken only if it doesn't fit a row, and at a hyphen if it has one.
-- Names are found in a vow by their spelling. If two seem to overlap, with no space between them,
+- A name's longer word is broken only if it doesn't fit a row, and at a hyphen if it has one. In a
+  zone, rule 16 covers it too. A hyphen in a name that's kept whole doesn't end a piece.
+- A piece of over 30 characters is cut wherever a row is full, but its last letter keeps its
+  punctuation. A letter and its accents count as one character.
+- In a zone, an opening quote or bracket stays with what follows it. Up to three closing marks that
+  are spaced from their word, as in "toujours !", stay with that word.
+- Names, and the town's, are found in a vow by their spelling. If two seem to overlap, with no space between them,
   and won't fit a row together, it's the longer that's kept whole.
 - The banner sets a given town in capitals, as it does an invented one.
 - Long names are set smaller where they wouldn't fit the banner, Ah's ring or a zone. If the labels

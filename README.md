@@ -22,6 +22,9 @@ one thin line leads out to Bless You. Under the map are a journey planner and th
 - A full stop doesn't end a phrase when it closes Mr, Mrs, Ms, Dr, Rev or St, spelt just so, or a
   word that's only initials, such as "M." or "J.R.". A lone "I." does end one. This is a guess, and
   it's wrong in "Plan B. Always". `|` overrides it, as in "Plan B.|Always".
+- A word that's too wide for its zone is broken after a hyphen, a dash or a pause, or else is set
+  smaller. Only a stretch of over 30 characters without any of those is cut. Chinese and Japanese
+  may break between characters.
 - `--text` tells the same story in plain words. Its first line gives the map's number, and its last
   lines show how the vow is split into zones.
 
@@ -96,7 +99,7 @@ browser draws it, so look at your poster.
   enough for their memories, and with `--born` they may not be.
 - There are as many fare zones as phrases, and each has room for the height of its words. No zone is
   deeper than the one outside it, and if there are several, the outermost is deeper than the
-  innermost. That each has the right phrase is only tested, and a long word may be broken anywhere.
+  innermost. That each has the right phrase is only tested, and so is where its words are broken.
 
 The compiler also checks that a map is made from its seed and options alone, with no clock, file or
 fresh random number.
@@ -147,4 +150,5 @@ src/scenes.stet describes. Text is measured by built-in widths, and not by the v
 ## The code
 The story is in `family`, `scenes`, `journey`, `routes` and `story`. The map is planned by `network`,
 `layout`, `river`, `scenery` and `zones`, checked by `clearance` and `chart`, and drawn by `drawing`,
-`legend` and `poster`. A real couple is put in by `particulars`, `naming` and `births`.
+`legend` and `poster`. Words are set by `lettering`, `pieces` and `direction`. A real couple is put in
+by `particulars`, `naming` and `births`.

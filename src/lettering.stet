@@ -3,6 +3,7 @@
 import unicode
 import unicode/wrapping
 import ./direction { Direction }
+import ./pieces
 
 pub type Face = sans | bold | italic
 
@@ -52,6 +53,7 @@ fn look_alike(grapheme: Str) -> u8 {
   match grapheme {
     "’" => '\''
     "·" => '.'
+    pieces.tie => ' '
     "–" => '0'
     else => unicode.nfd(grapheme)[0]
   }
@@ -93,24 +95,34 @@ pub fn Style.height(self) -> Int { (@size * 118).ceil_div(100) }
 // How far the baseline is below the top of a row.
 pub fn Style.ascent(self) -> Int { @size * 93 / 100 }
 
-// Breaks text at its spaces, and inside any word that's too wide for a row of its own. A short word
-// from one of `names` is never broken, so its row may be too wide.
-pub fn Style.wrap(self, text: Str, max_width: Int, names: [Text] = []) -> List<Text> {
+// Where a word may be broken.
+pub type Breaks = anywhere | between_pieces
+
+// Breaks text at its spaces, and inside any word that's too wide for a row of its own. A piece, or
+// a short word from one of `names`, is never broken, so its row may be too wide.
+pub fn Style.wrap(
+  self,
+  text: Str,
+  max_width: Int,
+  names: [Text] = [],
+  breaks: Breaks = :anywhere,
+) -> List<Text> {
   var rows = List<Text>()
   for row in wrapping.at_spaces(text, F64(max_width * 1000), word => F64(@exact_width(word))) {
-    var piece = "", width = 0
-    for run in @unbroken_runs(row, max_width, names) {
+    var runs = @unbroken_runs(row, max_width, names), part = "", width = 0
+    if breaks == :between_pieces { runs = pieces.of_runs(runs) }
+    for run in runs {
       extra = @exact_width(run)
-      if width + extra > max_width * 1000 and not piece.is_empty() {
-        rows.push(replace(edit piece, ""))
+      if width + extra > max_width * 1000 and not part.is_empty() {
+        rows.push(replace(edit part, ""))
         width = 0
       }
 
-      piece.add(run)
+      part.add(run)
       width += extra
     }
 
-    if not piece.is_empty() { rows.push(piece) }
+    if not part.is_empty() { rows.push(part) }
   }
 
   rows
@@ -184,10 +196,18 @@ fn past_ending(row: Str, at: Int) -> Int {
 }
 
 // Like `wrap`, with as many rows, but as narrow as they can be, so that no word is left on its own.
-fn Style.wrap_evenly(self, text: Str, max_width: Int, names: [Text] = []) -> List<Text> {
-  var rows = @wrap(text, max_width, names), too_narrow = max_width / 2, enough = max_width
+fn Style.wrap_evenly(
+  self,
+  text: Str,
+  max_width: Int,
+  names: [Text] = [],
+  breaks: Breaks = :anywhere,
+) -> List<Text> {
+  var rows = @wrap(text, max_width, names, breaks), too_narrow = max_width / 2, enough = max_width
   while rows.size > 1 and enough - too_narrow > 4 {
     width = (too_narrow + enough) / 2
+
+    // This breaks anywhere, so that a width that some word doesn't fit is found to be too narrow.
     narrower = @wrap(text, width, names)
     if narrower.size == rows.size and narrower.join(" ") == rows.join(" ") {
       rows = narrower
@@ -237,14 +257,18 @@ pub fn Block.add_wrapped(edit self, text: Str, style: Style, max_width: Int, nam
   @add_rows(style.wrap_evenly(text, max_width, names), text, style, names)
 }
 
-// Like `add_wrapped`, but smaller if a name would otherwise make a row too wide.
-pub fn Block.add_within(edit self, text: Str, style: Style, max_width: Int, names: [Text]) {
+// Like `add_wrapped`, for a phrase of the vow. It's set smaller, if a name or a piece of a word
+// would otherwise make a row too wide.
+pub fn Block.add_phrase(edit self, phrase: Str, style: Style, max_width: Int, names: [Text]) {
+  text = pieces.tied(phrase)
   var smaller = copy style
-  while smaller.wrap(text, max_width, names).any(row => smaller.width(row) > max_width) {
+  while smaller.wrap(text, max_width, names, :between_pieces)
+      .any(row => smaller.width(row) > max_width) {
     smaller.size -= 1
   }
 
-  @add_wrapped(text, smaller, max_width, names)
+  rows = smaller.wrap_evenly(text, max_width, names, :between_pieces)
+  @add_rows(rows.map(row => pieces.untied(row)), phrase, smaller, names)
 }
 
 pub fn Block.add_space(edit self, height: Int) { @height += height }

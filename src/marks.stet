@@ -23,3 +23,10 @@ pub fn is_pause(char: Char) -> Bool {
 pub fn is_closer(char: Char) -> Bool {
   unicode.category(char) is :close_punctuation | :final_punctuation
 }
+
+// These are written with no spaces. Unicode gives no one script to the marks in their own blocks,
+// such as the ー that lengthens a vowel.
+pub fn is_chinese_or_japanese(char: Char) -> Bool {
+  unicode.script(char) is :han | :hiragana | :katakana | :bopomofo
+    or Int(char) is 0x3000..=0x30ff | 0xff61..=0xff9f
+}

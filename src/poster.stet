@@ -14,11 +14,7 @@ import ./zones
 // `phrases` still have their tags, so that no name can turn the vow round.
 pub fn render(invented: Chart, given: Particulars, phrases: Phrases, seed: u64) -> Text {
   chart = invented.retold(given)
-
-  // A wholly invented map keeps the rows that it was published with, even if they break a name.
-  // Births don't count, since they change only Who's Who.
-  is_invented = given == Particulars { births: given.births }
-  people = if is_invented { List<Text>() } else { chart.story.family.names() + [chart.story.town] }
+  people = chart.story.family.names() + [chart.story.town]
   usual_direction = direction.of_most_words(phrases.join(" "))
   plan = zones.plan(vow.spoken(phrases, chart.story.family), usual_direction, people)
 

@@ -64,7 +64,7 @@ fn plan_with(
       direction: direction.of_phrase(phrase, usual_direction, people),
     }
 
-    name.add_within(phrase, style, ground.aisle_width(distance), people)
+    name.add_phrase(phrase, style, ground.aisle_width(distance), people)
     distance += name.height
     names.push(name)
   }

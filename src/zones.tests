@@ -1,5 +1,7 @@
+import unicode
 import ./geometry { Point }
 import ./long_names { longest, spell_out }
+import ./marks { is_visible }
 
 test "the zones spell out the vow, tighten toward Ah, and keep their names in the aisle" (
   lengths: List<u8>,
@@ -36,7 +38,13 @@ test "a long name keeps its words whole, even at the narrow end of the aisle" {
   name = each(longest)
   phrase = each("{name}", "and {name}’s,", "私は{name}を夫とし")
   written = plan([phrase], :from_left, [name])[0].name
-  expect written.width <= ground.aisle_width(0) and written.rows[1].style.size >= 12
+  expect written.width <= ground.aisle_width(0)
+  if name == "W".repeat(30) and not phrase.contains("’s") {
+    expect written.rows.any(row => row.text.contains(name)) and written.rows[1].style.size == 7
+  } else {
+    expect written.rows[1].style.size >= 12
+  }
+
   expect spell_out(written.rows[1..].map(row => row.text), phrase, name)
 }
 
@@ -94,3 +102,36 @@ test "Chinese and Japanese are broken between characters, but not before what cl
   rows = plan([phrase], :from_left, [])[0].name.rows[1..]
   expect rows.all(row => row.style.size == 24 and not ending.contains(row.text.first_bytes(3)))
 }
+
+fn innermost(phrase: Str) -> List<Text> {
+  plan([phrase], :from_left, ["Jean-Luc"])[0].name.rows[1..].map(row => row.text)
+}
+
+expect innermost("mine—\"unconditionally\"") == ["mine—", "\"unconditionally\""]
+expect innermost("my-very-own-Jean-Luc.") == ["my-very-own-", "Jean-Luc."]
+expect innermost("inconditionnellement ! »") == ["inconditionnellement ! »"]
+
+expect innermost("incondizionatamente . . . . . . . .")
+  == ["incondizionatamente . . .", ". . . . ."]
+
+test "a piece of over 30 characters is cut to fit, but keeps its last letter with its stop" {
+  rows = innermost("{"o".repeat(each(30..70))}.")
+  expect rows.size > 1 and rows.all(row => row.starts_with("o"))
+}
+
+test "any phrase is written in full, and fits its zone" (words: List<Text>, marks: List<u8>) {
+  var text = ""
+  for i, word in words {
+    separators: List<Text> = ["", "-", "「", " ! ", "Jean-Luc", "דן’", "。".repeat(31)]
+    text.add(word + separators[if marks.get(i) is some(mark) { Int(mark) % 7 } else { 0 }])
+  }
+
+  phrase = unicode.words(text).join(" ")
+  if phrase.is_empty() { return }
+  written = plan([phrase], :from_left, ["Jean-Luc", "דן’"])[0].name
+  rows = written.rows.filter(row => row.style.face == :italic)
+  expect visible(rows.map(row => row.text).join("")) == visible(phrase)
+  expect written.width <= ground.aisle_width(0) and rows.all(row => row.style.size >= 6)
+}
+
+fn visible(text: Str) -> List<Char> { text.chars.filter(is_visible) }

@@ -24,7 +24,7 @@ check_poster(
     [("1996)", "1994)"), ("(1959–2022)", "(1957–2022)"), ("(1940–2025)", "(1938–2025)")],
 )
 
-# Any other option of a real couple's would have this vow's rows broken in other places.
+# This vow's rows are broken around the couple's names.
 check_poster(
     ["--seed", "12", "--vow", "誓誓誓" + "[bride]は[groom]を" * 9],
     "niece=1998 nana=1850",
