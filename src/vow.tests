@@ -185,3 +185,7 @@ test "each phrase is listed on a line of its own" (words: List<Text>) {
   found = phrases(words.join(", ")) else return
   expect listing(found).lines().size == 2 + found.size
 }
+
+expect split("我愿意……永远爱你——直到永远。") == "我愿意……/永远爱你——/直到永远。"
+expect split("我愿意。……永远爱你") == "我愿意。……/永远爱你"
+expect split("我愿意,永远爱你") == "我愿意,/永远爱你"
