@@ -189,3 +189,53 @@ test "each phrase is listed on a line of its own" (words: List<Text>) {
 expect split("我愿意……永远爱你——直到永远。") == "我愿意……/永远爱你——/直到永远。"
 expect split("我愿意。……永远爱你") == "我愿意。……/永远爱你"
 expect split("我愿意,永远爱你") == "我愿意,/永远爱你"
+
+table Side | spelling: Str | is_unspaced: Bool = true {
+  hanzi    | "永远"
+  hiragana | "ずっと"
+  long     | "ハニー"
+  narrow   | "ﾊﾆｰ"
+  latin    | "always"      | false
+  tag      | "[groom]"     | false
+  number   | "100"         | false
+  korean   | "영원히"      | false
+  emoji    | "💍"          | false
+}
+
+test "any pause splits as ， does if Chinese or Japanese is on either side, and else needs a space" {
+  (before, after) = (each(Side.all), each(Side.all))
+  pause = each("…", "……", "—", "——", ",", ".", "...", "!?", ";", ":", "،", "।", "…—")
+  (open, close) = each(("", ""), ("「", "」"), ("“", "”"), ("(", ")"))
+  (first, second) = ("{open}{before.spelling}{pause}{close}", "{open}{after.spelling}{close}")
+  is_split = before.is_unspaced or after.is_unspaced
+  expect split(first + second) == if is_split { "{first}/{second}" } else { first + second }
+}
+
+test "a whole Chinese or Japanese vow is split as it would be with ， for each pause" (
+  parts: List<(Side, Bool)>,
+) {
+  pause = each(",", "…", "——", "。……", "…。")
+  var vow = "我"
+  for (side, is_spaced) in parts {
+    vow.add(if side.is_unspaced { "，{side.spelling}" } else { "，{side.spelling}，我" })
+    if is_spaced { vow.add("， 我") }
+  }
+
+  expect split(vow.replace("，", pause)) == split(vow).replace("，", pause)
+}
+
+test "beside Chinese or Japanese, a full stop still doesn't end a title or initials" {
+  word = each(Stopped.all)
+  start = "{each("", "私は")}{word.spelling}"
+  expect split("{start}田中") == if word.is_short { "{start}田中" } else { "{start}/田中" }
+  expect split("{start},田中") == "{start},/田中"
+}
+
+test "a … that opens a vow or a phrase doesn't end it" {
+  opening = each("…", "……", "「……", "——")
+  expect split("{opening}誓います") == "{opening}誓います"
+}
+
+expect split("はい。「……誓う」") == "はい。/「……誓う」"
+expect split("[bride]。……[groom]") == "[bride]。……/[groom]"
+expect split("愛を1,000年と2.5日") == "愛を1,000年と2.5日"
