@@ -52,8 +52,12 @@ None.
   themselves.
 - The vow doesn't change the town. A vow with no words is refused, and so is one that isn't UTF-8.
   Numbers and symbols count as words, and punctuation and invisible characters don't.
-- A pause in the vow is any script's comma, colon, full stop or the like, or … or —. It needs a
-  space after it, except in Chinese and Japanese, and keeps its closing quotes and brackets.
+- A pause in the vow is any script's comma, colon, full stop or the like, or … or —. It keeps its
+  closing quotes and brackets, and needs a space after it, unless it's Chinese or Japanese.
+- A pause, or a run of them, is Chinese or Japanese if it has a full-width mark, or such a character
+  on either side. Quotes and brackets may come between, but not a space. It then ends a phrase just
+  as ， does, even after a lone word. Titles, initials and numbers are still kept whole, and a … or
+  — that opens a phrase doesn't end it.
 - A title or initials may be in quotes or brackets, and an initial may be any script's capital.
   Another pause after one, as in "Dr.," or "B...", still ends the phrase.
 - When a vow is split at its punctuation, a lone word between commas stays with the phrase before

@@ -30,3 +30,10 @@ pub fn is_chinese_or_japanese(char: Char) -> Bool {
   unicode.script(char) is :han | :hiragana | :katakana | :bopomofo
     or Int(char) is 0x3000..=0x30ff | 0xff61..=0xff9f
 }
+
+// The nearest character of a word on each side of a place, past any punctuation, if it has one.
+pub fn either_side(before: Str, after: Str) -> List<Char> {
+  letters = unicode.split_suffix_where(before, char => not is_in_word(char)).0
+  sides = [letters.last_bytes(4).char_list().last(), after.chars.first_where(is_in_word)]
+  sides.filter_map(side => side)
+}

@@ -1,6 +1,6 @@
 // Finds where a word of the vow may be broken, if it's too wide for a row.
 import unicode
-import ./marks { has_word, is_chinese_or_japanese, is_closer, is_in_word, is_pause }
+import ./marks { either_side, has_word, is_chinese_or_japanese, is_closer, is_in_word, is_pause }
 
 // In characters. A longer piece may be cut.
 const longest_piece = 30
@@ -64,13 +64,9 @@ fn opens(runs: [Text], at: Int) -> Bool {
 fn is_dash(char: Char) -> Bool { unicode.category(char) is :dash_punctuation }
 
 fn can_break_between(before: Str, after: Str) -> Bool {
-  (letters, ending) = unicode.split_suffix_where(before, char => not is_in_word(char))
-  sides = [letters.char_list().last(), after.chars.first_where(is_in_word)]
-  if ending.chars.any(is_dash)
-      or sides.any(side => side is some(char) and is_chinese_or_japanese(char)) {
-    return true
-  }
-
-  is_in_number = sides.all(side => side is some(char) and unicode.is_digit(char))
-  ending.chars.any(is_pause) and not is_in_number
+  ending = unicode.split_suffix_where(before, char => not is_in_word(char)).1
+  sides = either_side(before, after)
+  is_in_number = sides.count(unicode.is_digit) == 2
+  sides.any(is_chinese_or_japanese)
+    or ending.chars.any(char => is_dash(char) or (is_pause(char) and not is_in_number))
 }

@@ -167,7 +167,10 @@ test "a full stop ends a phrase unless it closes a title or initials" {
   )
 
   start = "{open}{word.spelling}{close}"
-  expect split("{start} Cole") == if word.is_short { "{start} Cole" } else { "{start}/Cole" }
+
+  // A pause before a Chinese character ends a phrase of its own.
+  first = if word == :uncased { start.replace("—", "—/").replace(",", ",/") } else { start }
+  expect split("{start} Cole") == if word.is_short { "{first} Cole" } else { "{first}/Cole" }
 }
 
 test "another pause after a title or initials still ends the phrase" {

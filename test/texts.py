@@ -121,6 +121,18 @@ CASES = [
         "I promise you, Tom,/my mornings and my evenings,/the warm side of the bed,/the last word on Sundays,/the truth when it will help,/and all that I h—",
         1780335236,
     ),
+    (
+        ["--seed", "4", "--vow", "我愿意……永远爱你——直到永远。……[groom],我愿意,永远,爱你"],
+        "Nettlemouth, September 1996 (Map No. 4)",
+        "我愿意……/永远爱你——/直到永远。……/Tom,/我愿意,/永远,/爱你",
+        1657158790,
+    ),
+    (
+        ["--seed", "21", "--vow", "……誓います…Dr.田中と1,000年も—ずっと。always—forever…and,ever"],
+        "Snufflewick Regis, June 2002 (Map No. 21)",
+        "……誓います…/Dr.田中と1,000年も—/ずっと。/always—forever…and,ever",
+        1285205021,
+    ),
 ]
 
 for arguments, heading, phrases, checksum in CASES:
