@@ -182,3 +182,11 @@ test "with no seed, a bride of 25 is found a town, and one of 24 is told why not
     expect refused.exit_code == 2 and refused.stderr.contains("to be 18 at the couple's meeting")
   })
 }
+
+test "Mrs Bishop's cat doesn't go by Bishop" with scenarios {
+  set_time_limit(120s)
+  with_tool(() => {
+    text = run_command("--seed 4 --text --name neighbour=Bishop").stdout
+    expect text.contains("Mrs Bishop’s cat was found") and text.contains("under the name of Canon.")
+  })
+}
