@@ -1,6 +1,9 @@
 import random
 import ./calendar { date }
+import ./carriers { Carrier }
+import ./scenes { Scene }
 import ./vow
+import ./wording
 
 fn story_of(seed: u32) -> Story {
   var rng = random.new(seed)
@@ -155,5 +158,34 @@ test "a town is passed over quickly just if the couple are too young for it" (
     } else {
       expect given.retell(invented).family.wedding == wedding
     }
+  }
+}
+
+// Words that have a capital in the middle of a sentence, and are nobody's name.
+const not_names = "Aunt Father Grandad Mother Mrs Nana Australia Egypt Lisbon Venice Italian X-ray F Beginners Best Casualty Class Dame Fairy Good Hat Lot Row"
+
+// Every sentence that any story might have about this family.
+fn all_sentences(family: Family) -> List<Text> {
+  templates = Scene.all.map(scene => "{scene.memory}")
+    + Carrier.all.flat_map(carrier => ["{carrier.ride}", "{carrier.arrival}"])
+  templates.map(template => wording.fill(template, family))
+}
+
+fn words_of(sentence: Str) -> List<Text> {
+  sentence.replace("’", " ").split_in(ascii_set(" ,.")).map(word => "{word}")
+}
+
+// The names are found in the finished words, so it doesn't matter where they come from.
+test "any name that a memory can have, once it's given to someone, is theirs alone" (part: Part) {
+  invented = story_of(4)
+  found = all_sentences(invented.family).flat_map(sentence => {
+    words_of(sentence)[1..].filter(word => word.chars.any(unicode.is_upper))
+  })
+
+  for name in Set.of(found) {
+    if not_names.split(' ').has(name) { continue }
+    real = Particulars { names: Map.of_pairs([(part, name.upper_ascii())]) }.retell(invented)
+    theirs = all_sentences(real.family).filter(sentence => words_of(sentence).has(name))
+    expect theirs == []
   }
 }
