@@ -90,7 +90,10 @@ None.
 - Only the year of a birth is given, so an age is the one that's reached in that calendar year.
 - With `--born` and no `--seed`, the new town is one that the years fit. They're refused if none of
   the towns that are tried will do.
-- The two surnames can clash like any other names, but the town can't. Accents count in a clash.
+- The two surnames can clash like any other names, but the town can't, and nor can the name of a
+  place, such as Madame Odile's. Accents count in a clash.
+- The cat goes by Bishop. If any role is given that name, it goes by Canon, or by another free name
+  if that's given too.
 - A name's longer word is broken only if it doesn't fit a row, and at a hyphen if it has one. In a
   zone, rule 16 covers it too. A hyphen in a name that's kept whole doesn't end a piece.
 - A piece of over 30 characters is cut wherever a row is full, but its last letter keeps its

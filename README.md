@@ -46,7 +46,7 @@ whatever the ages.
 - `--name ROLE=NAME` may be repeated. The roles are `bride`, `groom`, `bride-surname`,
   `groom-surname`, `father`, `mother`, `sister`, `niece`, `aunt`, `nana`, `grandad`, `best-man`,
   `neighbour` and `dog`. If a role is given twice, the last wins. Anyone whose invented name you've
-  given to someone else gets another.
+  given to someone else gets another, and so does the neighbour's cat.
 - `--town NAME` renames the town. A town has up to 40 characters and a name up to 30, in any script.
   Each needs a letter, and can't have a control character. Spare spaces are dropped, and `'` becomes
   `’`.

@@ -23,6 +23,12 @@ pub table Role | age: Int | names: Str {
 pub const bride_surnames = "Ashby|Larkin|Pennywell|Marsh|Quill|Harkness|Nightingale|Rowntree"
 pub const groom_surnames = "Bellamy|Cole|Dunmore|Fairley|Gosling|Tranter|Vance|Whitlock"
 
+// What the neighbour's cat goes by, best first. There are more of them than other names in a story.
+pub const aliases: List<Text> = [
+  "Bishop", "Canon", "Dean", "Deacon", "Rector", "Curate", "Verger", "Sexton",
+  "Prior", "Friar", "Provost", "Chaplain", "Cardinal", "Archdeacon", "Monsignor",
+]
+
 pub data Life { name: Text, born: Month, died: Month? = none }
 
 // One for each Role, in order.
@@ -35,6 +41,7 @@ pub type Family {
   pub lives: Lives,
   pub readonly surname: Text,  // The bride's.
   pub readonly groom_surname: Text,
+  pub alias: Text = aliases[0],  // The cat's.
   pub readonly met: Month,
   pub readonly quarrel: Month,
   pub readonly sailed: Month,  // The groom is at sea between this and `returned`.

@@ -1,6 +1,6 @@
 // Puts real people's names in place of the invented ones.
 import unicode
-import ./family { Family, Role, bride_surnames, groom_surnames }
+import ./family { Family, Role, aliases, bride_surnames, groom_surnames }
 
 // With a part's own six or more, these make more names than the other thirteen parts can take.
 const women = "Alice|Clare|Helen|Jane|Kate|Laura|Ruth|Sarah"
@@ -53,10 +53,16 @@ pub fn settle(invented: [Text], given: Map<Part, Text>) -> List<Text> {
   for part in Part.all {
     i = Int(part)
     if given.has(part) or not given.any((_, name) => are_alike(name, invented[i])) { continue }
-    spares = part.ordinary_names()
-    free = spares.first_where(spare => not names.any(name => are_alike(name, spare)))
-    names[i] = free else panic("there are more spare names than other parts")
+    names[i] = first_free(part.ordinary_names(), names)
   }
 
   names
+}
+
+// What the cat goes by, once everyone else has a name.
+pub fn alias(names: [Text]) -> Text { first_free(aliases, names) }
+
+fn first_free(spares: [Text], names: [Text]) -> Text {
+  free = spares.first_where(spare => not names.any(name => are_alike(name, spare)))
+  free else panic("there are more spare names than other parts")
 }

@@ -39,3 +39,12 @@ test "a name is found even if every other part takes the one that it would have 
 
   expect Set.of(settle(invented, given)).size == Part.all.size
 }
+
+test "the cat has a name of its own even if every part takes the one that it would have had" {
+  var names = names_of(4)
+  expect alias(names) == "Bishop"
+  for i in 0..names.size {
+    names[i] = alias(names).lower_ascii()
+    expect not names.has(alias(names).lower_ascii())
+  }
+}

@@ -102,6 +102,7 @@ pub fn Particulars.retell(self, invented: Story) -> Story {
 
   var tale = invented.redated(@wedding else invented.family.wedding)
   tale.family = tale.family.renamed(naming.settle(tale.family.names(), @names))
+  tale.family.alias = naming.alias(tale.family.names())
   if @town is some(town) { tale.town = town }
 
   // The births come after the past has moved, so that they don't move with it.

@@ -2,6 +2,7 @@
 // on one carrier and leaves on another. A story picks a few of them, so they're written to go
 // together:
 // - A scene has no carrier in it but its own two, and tags every person that it depends on.
+// - Any name in it is a tag, so that it can give way to a real person's.
 // - It makes sense whichever scene brought the first carrier, and whichever takes the second.
 // - The stops before and after it may be only a month away, so it keeps no carrier for that long.
 // - If its words tie it to a milestone, they have a Cue in histories.tests.
@@ -146,7 +147,7 @@ pub table Scene | place: Place | from: Carrier? | to: Carrier | occasion: Occasi
   a_vote         | :barber        | :dog       | :beard     | :together   | :all_year | "[best_man] came in to lose the beard, but [dog] licked it, and he took that as a vote."
   two_laps       | :lido          | :dog       | :rabbit    | :together   | :summer   | "[niece] let her rabbit ride [dog] twice round the paddling pool, against the by-laws."
   second_post    | :post_office   | :cat       | :postbag   | :together   | :all_year | "[neighbour]'s cat did the whole second delivery from inside the postman's bag."
-  bishop         | :vicarage      | :cat       | :hymn_book | :together   | :all_year | "[neighbour]'s cat was found asleep on the hymn books, leading a second life under the name of Bishop."
+  bishop         | :vicarage      | :cat       | :hymn_book | :together   | :all_year | "[neighbour]'s cat was found asleep on the hymn books, leading a second life under the name of [alias]."
   lagoon         | :next_door     | :cat       | :jigsaw    | :together   | :all_year | "[neighbour] had all of Venice done except the sky when her cat lay down in the lagoon."
   warm_wash      | :launderette   | :cat       | :cardigan  | :together   | :all_year | "[bride] lifted [neighbour]'s cat out of the warm washing, and her cardigan came too."
   final_warning  | :next_door     | :postbag   | :book      | :together   | :all_year | "The postman left a final warning about the poems with [neighbour], and [bride] used it to mark her place."

@@ -5,6 +5,9 @@ import ./family { Family, Role, Whereabouts }
 
 pub data Mention { role: Role, whereabouts: Whereabouts }
 
+// This tag is only the name that the cat goes by, and says nothing of where anyone is.
+const alias_tag = "alias"
+
 fn parse_tag(tag: Str) -> Mention {
   (first, rest) = tag.cut(' ')
   (whereabouts, name) = if rest is some(name) {
@@ -19,7 +22,7 @@ fn parse_tag(tag: Str) -> Mention {
 pub fn mentions(template: Str) -> List<Mention> {
   template.split('[').filter_map(part => {
     (tag, rest) = part.cut(']')
-    rest.map(_ => parse_tag(tag))
+    if rest is none or tag == alias_tag { none } else { parse_tag(tag) }
   })
 }
 
@@ -36,6 +39,7 @@ pub fn fill(template: Str, family: Family) -> Text {
   var text = ""
   for part in template.split('[') {
     match part.cut(']') {
+      (wording.alias_tag, some(rest)) => text.add("{family.alias}{rest}")
       (tag, some(rest)) => text.add("{family.called(parse_tag(tag).role)}{rest}")
       (plain, none) => text.add(plain)
     }

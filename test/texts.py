@@ -133,6 +133,12 @@ CASES = [
         "……誓います…/Dr.田中と1,000年も—/ずっと。/always—forever…and,ever",
         1285205021,
     ),
+    (
+        ["--seed", "4", "--name", "neighbour=Bishop", "--name", "bride-surname=מרקוביץ'"],
+        "Nettlemouth, September 1996 (Map No. 4)",
+        "Wherever you go, Tom,/I will go too,/by the long way if need be,/in all weathers,/with or without a ticket,/until the very l—",
+        694446615,
+    ),
 ]
 
 for arguments, heading, phrases, checksum in CASES:
