@@ -100,8 +100,8 @@ None.
   punctuation. A letter and its accents count as one character.
 - In a zone, an opening quote or bracket stays with what follows it. Up to three closing marks that
   are spaced from their word, as in "toujours !", stay with that word.
-- Names, and the town's, are found in a vow by their spelling. If two seem to overlap, with no space between them,
-  and won't fit a row together, it's the longer that's kept whole.
+- Names, the town's included, are found in a vow by their spelling. If two seem to overlap, with no
+  space between them, and won't fit a row together, it's the longer that's kept whole.
 - The banner sets a given town in capitals, as it does an invented one.
 - Long names are set smaller where they wouldn't fit the banner, Ah's ring or a zone. If the labels
   have no room, all their memories are set smaller, and the whole sheet grows to make up for it.

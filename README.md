@@ -95,8 +95,8 @@ browser draws it, so look at your poster.
 - Both of the couple are at least 18 in the year that they meet.
 - A year of birth is refused if it's after the wedding or that person's death. It's also refused
   unless it leaves Father and Mother older than the bride and the niece, and Nana and Grandad older
-  than the groom. Only `--born` can make a story be refused. Nothing proves that the others are old
-  enough for their memories, and with `--born` they may not be.
+  than the groom. Only `--born` can make a story be refused. Apart from the couple's meeting,
+  nothing proves that people are old enough for their memories, and with `--born` they may not be.
 - There are as many fare zones as phrases, and each has room for the height of its words. No zone is
   deeper than the one outside it, and if there are several, the outermost is deeper than the
   innermost. That each has the right phrase is only tested, and so is where its words are broken.
@@ -138,6 +138,7 @@ their boxes, and that there's room for a track's width, is only tested.
   the same, and that they leave the built-in vow and its splitting alone.
 - That long names are whole, and stay inside Ah's ring, the banner, the panels and their zones.
   test/couples.py reads such posters, and allows each ten seconds.
+- That the vow's words are broken only where they may be. src/zones.tests tries generated vows.
 - That Hebrew and Arabic names, and the words around them, are in their right order. test/reading.py
   asks Chromium where it draws each character, and is skipped if there's no Chromium.
 - That old numbers keep their stories. slow/towns.py tries maps 0 to 399, and the gate doesn't run
@@ -148,7 +149,7 @@ That the sentences make sense together in other ways rests on how they're writte
 src/scenes.stet describes. Text is measured by built-in widths, and not by the viewer's fonts.
 
 ## The code
-The story is in `family`, `scenes`, `journey`, `routes` and `story`. The map is planned by `network`,
-`layout`, `river`, `scenery` and `zones`, checked by `clearance` and `chart`, and drawn by `drawing`,
-`legend` and `poster`. Words are set by `lettering`, `pieces` and `direction`. A real couple is put in
-by `particulars`, `naming` and `births`.
+The story is in `family`, `scenes`, `journey`, `routes` and `story`. The map is planned by
+`network`, `layout`, `river`, `scenery` and `zones`, checked by `clearance` and `chart`, and drawn
+by `drawing`, `legend` and `poster`. Words are set by `lettering`, `pieces` and `direction`. A real
+couple is put in by `particulars`, `naming` and `births`.

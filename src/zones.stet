@@ -34,8 +34,8 @@ pub spec fn tighten_toward_ah(zones: [Zone]) -> Bool {
     and (zones.size == 1 or zones[0].depth() < zones[zones.size - 1].depth())
 }
 
-// Returns the zones from Ah outward. A phrase runs in `usual_direction` unless its letters all go
-// one way. `people` are the names that it may have, the town's among them.
+// Returns the zones from Ah outward. `usual_direction` is that of the whole vow, and `people` are
+// the names that it may have, the town's among them.
 pub fn plan(phrases: Phrases, usual_direction: Direction, people: [Text]) -> List<Zone> {
   claim result.size == phrases.size and tighten_toward_ah(result)
 
