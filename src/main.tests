@@ -21,7 +21,17 @@ test "mistakes are reported" with scenarios {
   with_tool(() => {
     expect run_command("--seed lime").exit_code == 2
     expect run_command("--vow '  '").exit_code == 2
-    expect run_command("--seed 1 --out nowhere/map.svg").exit_code == 1
+    for seed in [1, 4] {
+      unsaved = run_command("--seed {seed} --out nowhere/map.svg")
+      expect unsaved.exit_code == 1 and unsaved.stdout == ""
+    }
+
+    wordless = run_command("--seed 4 --text --vow '… ! | —'")
+    expect wordless.exit_code == 2 and wordless.stdout == "" and wordless.stderr.contains("--vow")
+
+    too_young = run_command("--seed 12 --text --born mother=1957")
+    expect too_young.exit_code == 2 and too_young.stdout == ""
+    expect too_young.stderr.contains("older")
   })
 }
 
