@@ -1,11 +1,7 @@
 import random
 import ./family { dated_roles }
 import ./particulars { Particulars, Refusal }
-
-fn story_of(seed: u32) -> Story {
-  var rng = random.new(seed)
-  story.invent(edit rng)
-}
+import ./seeded { story_of }
 
 fn Story.verdict(self, pairs: [(Role, Int)]) -> Contradiction? {
   given = Map.of_pairs(pairs)

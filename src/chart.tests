@@ -2,6 +2,7 @@ import random
 import ./clearance { Run }
 import ./geometry { origin }
 import ./long_names { everyone_called, longest }
+import ./seeded { chart_of }
 
 fn Chart.with_track(self, from: Point, to: Point) -> Chart {
   var changed = copy self
@@ -11,8 +12,7 @@ fn Chart.with_track(self, from: Point, to: Point) -> Chart {
 
 test "the last check refuses a track through a label, the vow, a district or another track" {
   set_time_limit(120s)
-  var rng = random.new(1)
-  chart = invent(edit rng)
+  chart = chart_of(1)
   corner = Point { x: -1390, y: -980 }
   expect is_legible(chart.with_track(corner, corner.moved(1, 0)))
 
@@ -25,8 +25,7 @@ test "the last check refuses a track through a label, the vow, a district or ano
 
 test "the last check refuses a missing track, a stray station or a box that's too small" {
   set_time_limit(120s)
-  var rng = random.new(1)
-  chart = invent(edit rng)
+  chart = chart_of(1)
   expect is_faithful(chart)
 
   var unlaid = copy chart
@@ -61,8 +60,7 @@ test "the last check refuses a missing track, a stray station or a box that's to
 
 test "the last check refuses a name that's nearer to another ring, or to Ah's" {
   set_time_limit(120s)
-  var rng = random.new(1)
-  chart = invent(edit rng)
+  chart = chart_of(1)
   expect names_are_beside_rings(chart)
 
   for other in [0, 1, 3] {
@@ -78,8 +76,7 @@ test "the last check refuses a name that's nearer to another ring, or to Ah's" {
 
 test "a town and a date move nothing" {
   set_time_limit(120s)
-  var rng = random.new(21)
-  chart = invent(edit rng)
+  chart = chart_of(21)
   retold = chart.retold(Particulars { town: "Ely", wedding: 2099 * 12 })
   expect retold.layout == chart.layout and retold.river == chart.river
   expect retold.scenery == chart.scenery and retold.memory_size == chart.memory_size
@@ -91,8 +88,7 @@ fn Chart.scenery_names(self) -> List<Text> {
 
 test "room is made for the longest names, and the river and districts keep theirs" {
   set_time_limit(120s)
-  var rng = random.new(1)
-  chart = invent(edit rng)
+  chart = chart_of(1)
   retold = chart.retold(everyone_called(longest[0]))
   expect retold.labels != chart.labels and retold.scenery_names() == chart.scenery_names()
 }

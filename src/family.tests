@@ -1,9 +1,4 @@
-import random
-
-fn family_of(seed: u32) -> Family {
-  var rng = random.new(seed)
-  invent(edit rng)
-}
+import ./seeded { family_of }
 
 test "the couple's milestones come in order" (seed: u32) {
   family = family_of(seed)

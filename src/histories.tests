@@ -1,15 +1,9 @@
 // Compares Who's Who with the memories, as a reader would. The dates come from the printed
 // histories, and what a memory is about comes from its words, and not from its occasion.
-import random
 import ./calendar { Month, date }
-import ./family { Family, Role, invent }
+import ./family { Family, Role }
 import ./scenes { Scene }
-import ./story
-
-fn family_of(seed: u32) -> Family {
-  var rng = random.new(seed)
-  invent(edit rng)
-}
+import ./seeded { family_of, story_of }
 
 fn whos_who(family: Family) -> Text { family.histories().map(history => history.text).join(" ") }
 
@@ -131,8 +125,7 @@ test "every cue is in some memory, and every milestone's memory has a cue" {
 }
 
 test "the text gives each memory its own date, and ends with the histories" (seed: u32) {
-  var rng = random.new(seed)
-  tale = story.invent(edit rng)
+  tale = story_of(seed)
   text = tale.text(seed)
   expect date_after(text, "{tale.town},") == tale.family.wedding
   for journey in tale.journeys {

@@ -1,6 +1,5 @@
-import random
 import ./long_names { longest, spell_out, story_with }
-import ./story
+import ./seeded { story_of }
 
 test "a label has the name, any closure, and each line's memory and carrier" (seed: u32) {
   check_labels(seed)
@@ -9,8 +8,7 @@ test "a label has the name, any closure, and each line's memory and carrier" (se
 test "Dust can call at the start of the Sawdust Line" { check_labels(1803772710) }
 
 fn check_labels(seed: u32) {
-  var rng = random.new(seed)
-  tale = story.invent(edit rng)
+  tale = story_of(seed)
   for journey in tale.journeys {
     for index, stop in journey.stops {
       Label { block, name } = label(tale, :stop(stop.scene.place))

@@ -1,10 +1,8 @@
-import random
 import ./long_names { longest, story_with }
-import ./story
+import ./seeded { story_of }
 
 test "the planner lists each line's stops in order, and then how it arrives" (seed: u32) {
-  var rng = random.new(seed)
-  tale = story.invent(edit rng)
+  tale = story_of(seed)
   for journey in tale.journeys {
     drawn = strip(tale, journey, Point { x: 0, y: 0 }, 2000).drawn
     names = journey.stops.map(stop => tale.stations[stop.scene.place].name.replace("&", "&amp;"))
@@ -17,8 +15,7 @@ test "the planner lists each line's stops in order, and then how it arrives" (se
 }
 
 test "the banner gives the seed, so that the map can be drawn again" {
-  var rng = random.new(1)
-  expect banner(story.invent(edit rng), 4321, 0).text().contains(">Map No. 4321<")
+  expect banner(story_of(1), 4321, 0).text().contains(">Map No. 4321<")
 }
 
 test "a long town is set smaller, and only Latin letters are spaced out" {

@@ -1,7 +1,7 @@
 // Names at their limit, which several modules' tests share.
-import random
 import ./naming { Part }
 import ./particulars { Particulars }
+import ./seeded { story_of }
 import ./story { Story }
 
 pub const longest: List<Text> = [
@@ -17,10 +17,7 @@ pub fn everyone_called(name: Str) -> Particulars {
   Particulars { names: Map.of(Part.all, part => (part, "{name}")) }
 }
 
-pub fn story_with(seed: u32, name: Str) -> Story {
-  var rng = random.new(seed)
-  everyone_called(name).retell(story.invent(edit rng))
-}
+pub fn story_with(seed: u32, name: Str) -> Story { everyone_called(name).retell(story_of(seed)) }
 
 // Whether the rows have the whole text, with no break in a short word of the name.
 pub fn spell_out(rows: [Text], text: Str, name: Str) -> Bool {

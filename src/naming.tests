@@ -1,10 +1,6 @@
-import random
-import ./family { invent }
+import ./seeded { family_of }
 
-fn names_of(seed: u32) -> List<Text> {
-  var rng = random.new(seed)
-  invent(edit rng).names()
-}
+fn names_of(seed: u32) -> List<Text> { family_of(seed).names() }
 
 test "the parts are the roles, in order, and then the surnames" {
   expect Part.all.map(part => "{part.name}")

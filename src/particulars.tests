@@ -1,14 +1,9 @@
-import random
 import ./calendar { date }
 import ./carriers { Carrier }
 import ./scenes { Scene }
+import ./seeded { story_of }
 import ./vow
 import ./wording
-
-fn story_of(seed: u32) -> Story {
-  var rng = random.new(seed)
-  story.invent(edit rng)
-}
 
 type WeddingMonth = Int where 1950 * 12 <= it < 2100 * 12
 

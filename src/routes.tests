@@ -1,5 +1,6 @@
 import random
 import ./family { Role, invent }
+import ./seeded { family_of }
 
 test "lines share places only with their neighbours, and once at most" (seed: u32) {
   var rng = random.new(seed)
@@ -29,8 +30,7 @@ test "the search succeeds often, and gives nearly every scene a turn" {
 expect clash(:wrong_woman, :welcome) and clash(:comet, :dryer) and not clash(:comet, :fog)
 
 test "Grandad's cap comes to the wedding only if he's alive" {
-  var rng = random.new(1)
-  family = invent(edit rng)
+  family = family_of(1)
   sawdust = Journey.begin(:sawdust, Stop { scene: :canoe, month: family.met - 1 })
     else panic("it can start")
   var household = copy family

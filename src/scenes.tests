@@ -1,5 +1,6 @@
 import random
 import ./family { Role, invent }
+import ./seeded { family_of }
 
 fn is_one_sentence(text: Str) -> Bool {
   text.ends_with(".") and text.bytes.count(byte => byte is '.' | '!' | '?') == 1
@@ -30,8 +31,7 @@ test "every carrier can be boarded, and none is a dead end" {
 }
 
 test "a scene fits only while its people are about, and before the wedding" (seed: u32) {
-  var rng = random.new(seed)
-  family = invent(edit rng)
+  family = family_of(seed)
   expect Scene.trusted.fits(family, family.sailed + 1)
   expect not Scene.on_his_feet.fits(family, family.father_died())
   expect not Scene.kite_tail.fits(family, family.wedding)

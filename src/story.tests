@@ -1,10 +1,5 @@
-import random
 import ./family { Role }
-
-fn story_of(seed: u32) -> Story {
-  var rng = random.new(seed)
-  invent(edit rng)
-}
+import ./seeded { story_of }
 
 test "Pollen starts at the quarrel, and Dust in the wardrobe after the father has died" (
   seed: u32,

@@ -1,5 +1,4 @@
-import random
-import ./family { invent }
+import ./seeded { family_of }
 
 fn split(vow: Str) -> Text { (phrases(vow) else panic("it has words")).join("/") }
 
@@ -34,8 +33,7 @@ test "every word is kept, in order, and no phrase is blank" (words: List<Text>, 
 }
 
 test "a vow can name the couple" {
-  var rng = random.new(1)
-  couple = invent(edit rng)
+  couple = family_of(1)
   expect spoken(["I, [bride],", "[sobs] take [groom]"], couple)
     == ["I, {couple.called(:bride)},", "[sobs] take {couple.called(:groom)}"]
 }

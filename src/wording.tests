@@ -1,9 +1,7 @@
-import random
-import ./family { invent }
+import ./seeded { family_of }
 
 test "tags become names, and say who has to be where" (seed: u32) {
-  var rng = random.new(seed)
-  household = invent(edit rng)
+  household = family_of(seed)
   template = "Then [bride] wound [late father]'s watch."
   expect fill(template, household) == "Then {household.called(:bride)} wound Father’s watch."
   expect are_true(mentions(template), household, household.wedding)
