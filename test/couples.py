@@ -8,9 +8,9 @@ import re
 import sys
 from xml.etree import ElementTree
 
-from maps import check_lines, check_names, check_own_rings, check_zones, directions, text_boxes
-from sheet import ROLES, SVG, draw, groups, numbers, run, words
-from stories import check_closures, check_river, possible_labels, read_story
+from map_checks import check_lines, check_names, check_own_rings, check_zones, directions, text_boxes
+from sheet import ROLES, SVG, draw, groups, name_options, numbers, run, words
+from story_checks import check_closures, check_river, possible_labels, read_story
 
 # Each is a town, and a name for each role. The first is the owner's example.
 LONG = "Sutton-under-Whitestonecliffe and Thirsk", [
@@ -30,8 +30,7 @@ OTHERS = [
 
 
 def options(town, names):
-    pairs = [word for role, name in zip(ROLES, names) for word in ("--name", f"{role}={name}")]
-    return ["--town", town, "--wedding", "2099-12", *pairs]
+    return ["--town", town, "--wedding", "2099-12", *name_options(zip(ROLES, names))]
 
 
 def squeezed(*texts):

@@ -4,7 +4,7 @@ import random
 import re
 
 from browser import drawn_rows
-from sheet import ROLES, run
+from sheet import ROLES, name_options, run
 
 
 def back(text):
@@ -40,7 +40,7 @@ def check_every_row(seed):
     """Names are read from the right, two together if only a space is between, and the rest from the left."""
     rng = random.Random(seed)
     town, names = invent_name(rng, 40), [invent_name(rng, 30) for _ in ROLES]
-    options = [word for role, name in zip(ROLES, names) for word in ("--name", f"{role}={name}")]
+    options = name_options(zip(ROLES, names))
     vow = f"I, [bride], take [groom] (1990)|[groom], [bride] & [groom] 4 ever|[groom]!|in {town} 2027"
     rows = drawn_rows(run("--seed", str(seed), "--town", town, "--vow", vow, *options))
 
@@ -59,8 +59,7 @@ def check_every_row(seed):
 
 def check_vow(names, zones):
     """`zones` has each phrase, and how it should be seen. The short last one leaves them room."""
-    options = [word for name in names for word in ("--name", name)]
-    poster = run("--seed", "4", "--vow", "|".join([*zones, "1"]), *options)
+    poster = run("--seed", "4", "--vow", "|".join([*zones, "1"]), *name_options(names.items()))
     seen = [row for _, row in drawn_rows(poster)]
     for phrase, expected in zones.items():
         assert expected in seen, phrase
@@ -68,7 +67,7 @@ def check_vow(names, zones):
 
 def check_vows():
     # A name still runs on into the user's own words in its script, and may be typed out.
-    check_vow(["bride=לילי", "bride-surname=מרקוביץ'", "groom=Jo כהן", "dog=רקס II."], {
+    check_vow({"bride": "לילי", "bride-surname": "מרקוביץ'", "groom": "Jo כהן", "dog": "רקס II."}, {
         "I am [bride] מרקוביץ', 25": "I am " + back("לילי מרקוביץ'") + ", 25",
         "you are [bride] לוי now": f"you are {back('לילי לוי')} now",
         "to [groom] 4 ever": f"to Jo {back('כהן')} 4 ever",
@@ -76,7 +75,7 @@ def check_vows():
     })
 
     # It's the same the other way round.
-    check_vow(["bride=Ann", "groom=Tom Jr."], {
+    check_vow({"bride": "Ann", "groom": "Tom Jr."}, {
         "אני לוקחת את [groom] היום": f"{back('היום')} Tom Jr. {back('אני לוקחת את')}",
         "אנחנו [bride], [groom], כאן": f"{back('כאן')} ,Tom Jr. ,Ann {back('אנחנו')}",
         "אני [bride] J. Cole שלך": f"{back('שלך')} Ann J. Cole {back('אני')}",

@@ -13,6 +13,11 @@ def run(*arguments):
     return subprocess.run([os.environ["PROGRAM"], *arguments], check=True, stdout=subprocess.PIPE).stdout
 
 
+def name_options(pairs):
+    """Gives each (role, name) as a --name."""
+    return [word for role, name in pairs for word in ("--name", f"{role}={name}")]
+
+
 def draw(*arguments):
     return ElementTree.fromstring(run(*arguments))
 
