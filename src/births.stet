@@ -1,7 +1,8 @@
 // Finds out whether a story can have the real years of birth that were given. Neither the years
 // nor the story may change, so where they contradict each other there's no map to draw.
 import ./calendar { Month, year }
-import ./family { Births, Family, Role, infancy_months }
+import ./family { Births, Family, infancy_months }
+import ./people { Role }
 import ./story { Story }
 
 // The couple's memories are of grown-ups, from the time that they meet.

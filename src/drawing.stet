@@ -146,7 +146,7 @@ pub fn stop_marker(at: Point, radius: Int, colour: Str, is_closed: Bool) -> Html
 const terminus_face = ground.terminus_radius - 11
 
 fn terminus(chart: Chart) -> Html {
-  words = terminus_words(chart.story.tell(chart.story.sneeze), chart.story.family.names())
+  words = terminus_words(chart.story.tell(chart.story.sneeze), chart.story.family.proper_names())
   svg.group("terminus", [
     svg.ring(origin, ground.terminus_radius, 6, ink),
     svg.circle(origin, terminus_face, ink),

@@ -1,5 +1,5 @@
-import ./family { Role }
 import ./long_names { longest, spell_out }
+import ./people { Role }
 import ./story { sneezes }
 
 test "Ah's memory stays in its ring, and readable, however long the bride's name is" {

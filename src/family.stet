@@ -1,35 +1,10 @@
-// The people at the wedding, and the dates that every memory of them has to agree with.
+// One wedding's people: their names, and the dates that every memory of them has to agree with.
 import random { Rng }
 import ./calendar { Month, date, month_of, year }
 import ./chance { one_of }
+import ./people { Bearer, Names, Role, nameable }
 
-// No name is in two rows, so that two people never share one. `age` is the usual age at the
-// wedding.
-pub table Role | age: Int | names: Str {
-  bride        | 32       | "Ada|Nell|Imogen|Priya|Marta|Hattie|Bronwen|Cleo|Thea|Maeve|Yasmin|Josie"
-  groom        | 33       | "Tom|Felix|Owen|Idris|Jonah|Rafi|Callum|Ned|Anton|Kit|Emeka|Hugh"
-  father       | 67       | "Walter|Desmond|Leonard|Gerald|Raymond|Clifford"
-  mother       | 63       | "Maureen|Sylvia|Pauline|Celia|Rosalind|Judith"
-  sister       | 37       | "Bea|Frances|Lottie|Gwen|Tamsin|Roz"
-  niece        | 6        | "Posy|Minnie|Wren|Tilly|Etta|Dot"
-  aunt         | 70       | "Vi|Maud|Connie|Hilda|Queenie|Zelda"
-  gran         | 85       | "Ivy|Pearl|Olive|Edie|Peg|Flo"
-  grandad      | 87       | "Alf|Stan|Wilf|Ernie|Sid|Len"
-  best_man     | 33       | "Barnaby|Dougal|Monty|Fergus|Otto|Lenny"
-  neighbour    | 74       | "Pike|Oduya|Tansy|Kowalski|Finch|Mehta"
-  dog          | 10       | "Biscuit|Admiral|Pickle|Bosun|Crumpet|Gravy"
-}
-
-pub const bride_surnames = "Ashby|Larkin|Pennywell|Marsh|Quill|Harkness|Nightingale|Rowntree"
-pub const groom_surnames = "Bellamy|Cole|Dunmore|Fairley|Gosling|Tranter|Vance|Whitlock"
-
-// What the neighbour's cat goes by, best first. There are more of them than other names in a story.
-pub const aliases: List<Text> = [
-  "Bishop", "Canon", "Dean", "Deacon", "Rector", "Curate", "Verger", "Sexton",
-  "Prior", "Friar", "Provost", "Chaplain", "Cardinal", "Archdeacon", "Monsignor",
-]
-
-pub data Life { name: Text, born: Month, died: Month? = none }
+pub data Life { born: Month, died: Month? = none }
 
 // One for each Role, in order.
 pub type Lives = List<Life> where it.size == Role.all.size
@@ -38,10 +13,8 @@ pub type Lives = List<Life> where it.size == Role.all.size
 pub type Births = Map<Role, Int>
 
 pub type Family {
+  pub names: Names,  // One for each Bearer.
   pub lives: Lives,
-  pub readonly surname: Text,  // The bride's.
-  pub readonly groom_surname: Text,
-  pub alias: Text = aliases[0],  // The cat's.
   pub readonly met: Month,
   pub readonly quarrel: Month,
   pub readonly sailed: Month,  // The groom is at sea between this and `returned`.
@@ -80,9 +53,9 @@ pub fn invent(edit rng: Rng) -> Family {
   returned = sailed + rng.between(7, 10)
   moved_in = returned + rng.between(3, 9)
 
-  var lives = List<Life>()
+  var names = Names(), lives = List<Life>()
   for role in Role.all {
-    name = one_of(edit rng, role.names)
+    names[:person(role)] = one_of(edit rng, role.names)
     leeway = min(role.age, 24)
     born = wedding - role.age * 12 + rng.between(-leeway, leeway)
     died: Month? = match role {
@@ -91,13 +64,17 @@ pub fn invent(edit rng: Rng) -> Family {
       else => none
     }
 
-    lives.push(Life { name, born, died })
+    lives.push(Life { born, died })
   }
 
+  for side in [Bearer.her_family, :his_family] {
+    names[side] = one_of(edit rng, side.usual_names())
+  }
+
+  names[:cat] = Bearer.cat.usual_names()  // There's only one, and no number is drawn for it.
   Family {
+    names,
     lives,
-    surname: one_of(edit rng, bride_surnames),
-    groom_surname: one_of(edit rng, groom_surnames),
     met: quarrel - rng.between(5, 10),
     quarrel,
     sailed,
@@ -180,24 +157,8 @@ pub fn Family.redated(self, wedding: Month) -> Family {
   }
 }
 
-// One for each Role, in order, and then the bride's surname and the groom's.
-pub fn Family.names(self) -> List<Text> {
-  @lives.map(life => life.name) + [@surname, @groom_surname]
-}
-
-pub fn Family.renamed(self, names: [Text]) -> Family {
-  require names.size == Role.all.size + 2
-
-  Family {
-    ..self,
-    lives: List.filled_by(@lives.size, i => Life { ..@lives[i], name: names[i] }),
-    surname: names[Role.all.size],
-    groom_surname: names[Role.all.size + 1],
-  }
-}
-
 // Only the year is known, so it's taken to be January, which fits the story if any month does.
-pub fn Family.with_births(self, births: Births) -> Family {
+pub fn Family.with_births(take self, births: Births) -> Family {
   lives = Role.all.map(role => {
     life = @life(role)
     Life { ..life, born: births.get(role).map(given => month_of(given, 1)) else life.born }
@@ -212,9 +173,14 @@ pub fn Family.father_died(self) -> Month {
   @life(:father).died else panic("the bride's father always dies before the wedding")
 }
 
+pub fn Family.name(self, role: Role) -> Str { @names[:person(role)] }
+
+// Every name that may be a real one.
+pub fn Family.proper_names(self) -> List<Text> { nameable.map(bearer => @names[bearer]) }
+
 // What the family calls someone.
 pub fn Family.called(self, role: Role) -> Text {
-  name = @life(role).name
+  name = @name(role)
   match role {
     :father => "Father"
     :mother => "Mother"
@@ -224,6 +190,11 @@ pub fn Family.called(self, role: Role) -> Text {
     :neighbour => "Mrs {name}"
     :bride | :groom | :sister | :niece | :best_man | :dog => name
   }
+}
+
+// Only a person has a title.
+pub fn Family.spoken_name(self, bearer: Bearer) -> Text {
+  if bearer is :person(role) { @called(role) } else { @names[bearer] }
 }
 
 // Where someone is in a given month. Only those who are `about` can go around the town.
@@ -289,9 +260,10 @@ pub fn Family.histories(self) -> List<History> {
     "and became engaged in {date(@proposal)}.",
   ]
 
+  surname = @names[:her_family]
   hers = [
-    "Father was {@life(:father).name} {@surname} ({@years(:father)}), who died in",
-    "{date(@father_died())}. {@called(:aunt)} is his sister, and Mother is {@life(:mother).name}",
+    "Father was {@name(:father)} {surname} ({@years(:father)}), who died in",
+    "{date(@father_died())}. {@called(:aunt)} is his sister, and Mother is {@name(:mother)}",
     "({@years(:mother)}). {bride}’s sister {@called(:sister)} has a daughter,",
     "{@called(:niece)} ({@years(:niece)}). {@called(:neighbour)} has always lived next door.",
   ]
@@ -304,7 +276,7 @@ pub fn Family.histories(self) -> List<History> {
 
   [
     History { title: "The couple", text: couple.join(" ") },
-    History { title: "The {@surname} family", text: hers.join(" ") },
-    History { title: "The {@groom_surname} family", text: his.join(" ") },
+    History { title: "The {surname} family", text: hers.join(" ") },
+    History { title: "The {@names[:his_family]} family", text: his.join(" ") },
   ]
 }

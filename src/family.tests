@@ -32,8 +32,3 @@ test "the dead, the unborn and the seafaring aren't about" (seed: u32) {
   expect family.whereabouts(:groom, family.sailed + 1) == :absent
   expect family.whereabouts(:groom, family.returned) == :about
 }
-
-test "no two people can have the same name" {
-  names = Role.all.flat_map(role => role.names.split('|').map(name => "{name}"))
-  expect Set.of(names).size == names.size
-}

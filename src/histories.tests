@@ -1,7 +1,8 @@
 // Compares Who's Who with the memories, as a reader would. The dates come from the printed
 // histories, and what a memory is about comes from its words, and not from its occasion.
 import ./calendar { Month, date }
-import ./family { Family, Role }
+import ./family { Family }
+import ./people { Role }
 import ./scenes { Scene }
 import ./seeded { family_of, story_of }
 
@@ -45,13 +46,14 @@ test "the histories print the family's own dates" (seed: u32) {
 
   for role in [Role.bride, :groom, :father, :mother, :niece, :gran, :grandad] {
     life = family.life(role)
-    name = if role == :father { "{life.name} {family.surname}" } else { life.name }
+    surname = if role == :father { " {family.names[:her_family]}" } else { "" }
+    name = family.name(role) + surname
     born = life.born / 12
     years = if life.died is some(died) { "{born}–{died / 12}" } else { "b. {born}" }
     expect text.contains("{name} ({years})")
   }
 
-  for role in Role.all { expect text.contains(family.life(role).name) }
+  for role in Role.all { expect text.contains(family.name(role)) }
 }
 
 type Timing = earlier | then | no_earlier | later
@@ -219,7 +221,7 @@ test "the histories never seem to call a woman he or his" (seed: u32) {
       }
 
       for word in words {
-        last_named = Role.all.first_where(role => family.life(role).name == word) else last_named
+        last_named = Role.all.first_where(role => family.name(role) == word) else last_named
       }
     }
   }

@@ -81,7 +81,7 @@ fn stop_label(story: Story, place: Place, size: Int) -> Label {
 }
 
 fn add_told(edit block: Block, story: Story, template: Str, style: Style) {
-  block.add_wrapped(story.tell(template), style, label_width, story.family.names())
+  block.add_wrapped(story.tell(template), style, label_width, story.family.proper_names())
 }
 
 fn add_name(edit block: Block, name: Str, style: Style) -> Name {

@@ -31,11 +31,11 @@ pub fn banner(story: Story, seed: u64, top: Int) -> Html {
   issuer.add_row("Map No. {seed}", Style { face: :italic, size: 24, colour: "#e9c979" })
 
   family = story.family
-  couple =
-    "{family.called(:bride)} {family.surname} and {family.called(:groom)} {family.groom_surname}"
-  subtitle = "How every speck got to the wedding of {couple}, {date(family.wedding)}"
+  bride = "{family.called(:bride)} {family.names[:her_family]}"
+  groom = "{family.called(:groom)} {family.names[:his_family]}"
+  subtitle = "How every speck got to the wedding of {bride} and {groom}, {date(family.wedding)}"
   subtitle_style = Style { face: :italic, size: 32, colour: "#e9c979" }
-  title.add_row(subtitle, subtitle_style.fitting(subtitle, subtitle_width), family.names())
+  title.add_row(subtitle, subtitle_style.fitting(subtitle, subtitle_width), family.proper_names())
 
   edge = ground.half_width + ground.margin
   var parts: List<Html> = [svg.rectangle(Point { x: -edge, y: top }, 2 * edge, banner_height, ink)]
@@ -75,7 +75,7 @@ pub fn panels(story: Story, top: Int) -> Panel {
   })
 
   lower = bottom_of(strips) + 50
-  names = story.family.names()
+  names = story.family.proper_names()
   var notes = List<Panel>()
   for column, history in story.family.histories() {
     var block = Block.new()
@@ -112,7 +112,7 @@ fn strip(story: Story, journey: Journey, corner: Point, width: Int) -> Panel {
   colour = journey.speck.colour
   title = Block.of("{journey.speck.title} Line", Style { face: :bold, size: 28, colour })
   var parts: List<Html> = [svg.block(title, corner, :left)]
-  (names, text_width) = (story.family.names(), width - 42)
+  (names, text_width) = (story.family.proper_names(), width - 42)
   first = corner.moved(14, 62)
   var at = first
   for stop in journey.stops {

@@ -1,6 +1,6 @@
 // Names at their limit, which several modules' tests share.
-import ./naming { Part }
 import ./particulars { Particulars }
+import ./people { nameable }
 import ./seeded { story_of }
 import ./story { Story }
 
@@ -14,7 +14,7 @@ pub const longest: List<Text> = [
 ]
 
 pub fn everyone_called(name: Str) -> Particulars {
-  Particulars { names: Map.of(Part.all, part => (part, "{name}")) }
+  Particulars { names: Map.of(nameable, bearer => (bearer, "{name}")) }
 }
 
 pub fn story_with(seed: u32, name: Str) -> Story { everyone_called(name).retell(story_of(seed)) }

@@ -1,7 +1,7 @@
 // These tests run the real main on a simulated machine.
 import system
 import server/scenarios { read_file, run_command }
-import ./naming { Part }
+import ./people { nameable }
 
 with scenarios
 
@@ -111,7 +111,9 @@ test "a bride called Tamsin doesn't have a sister called Tamsin" {
 
 test "the help lists the roles" {
   help = sneeze("--help").stdout
-  for part in Part.all { expect help.split_in(ascii_set(" ,.\n")).has(part.word) }
+  for word in nameable.filter_map(bearer => bearer.word()) {
+    expect help.split_in(ascii_set(" ,.\n")).has(word)
+  }
 }
 
 test "the help lists the roles for --born" {

@@ -1,46 +1,50 @@
+import ./people { nameable }
 import ./seeded { family_of }
 
-fn names_of(seed: u32) -> List<Text> { family_of(seed).names() }
-
-test "the parts are the roles, in order, and then the surnames" {
-  expect Part.all.map(part => "{part.name}")
-    == Role.all.map(role => "{role.name}") + ["bride_surname", "groom_surname"]
+test "every bearer is invented a name, and all but the cat can be given one" {
+  expect family_of(4).names.keys() == bearers
+  expect nameable + [Bearer.cat] == bearers
 }
 
-// Each pair gives one part the invented name of another, in capitals.
+// Each pair gives one bearer the invented name of another, in capitals.
 test "only a name that clashes is replaced, by one that nobody has" (
   seed: u32,
-  borrowings: List<(Part, Part)>,
+  borrowings: List<(u8, u8)>,
 ) {
-  invented = names_of(seed)
-  given = Map.of(borrowings, ((part, from)) => (part, invented[Int(from)].upper_ascii()))
+  invented = family_of(seed).names
+  given = Map.of(borrowings, ((to, from)) => {
+    (nameable[Int(to) % nameable.size], invented[bearers[Int(from) % bearers.size]].upper_ascii())
+  })
+
   names = settle(invented, given)
-  for i, part in Part.all {
-    if given.get(part) is some(name) {
-      expect names[i] == name
+  for bearer in bearers {
+    name = names[bearer]
+    if given.get(bearer) is some(real) {
+      expect name == real
     } else {
-      expect (names[i] != invented[i]) == given.values().has(invented[i].upper_ascii())
-      expect names.count(name => name.equals_no_case_ascii(names[i])) == 1
+      expect (name != invented[bearer]) == given.values().has(invented[bearer].upper_ascii())
+      expect names.count((_, other) => other.equals_no_case_ascii(name)) == 1
     }
   }
 }
 
-test "a name is found even if every other part takes the one that it would have had" {
-  chased = each(Part.all)
-  invented = names_of(21)
-  var given = Map<Part, Text>()
-  for part in Part.all {
-    if part != chased { given[part] = settle(invented, given)[Int(chased)] }
+test "a name is found even if everyone else takes the one that it would have had" {
+  chased = each(bearers)
+  invented = family_of(21).names
+  var given = Names()
+  for bearer in nameable {
+    if bearer != chased { given[bearer] = settle(invented, given)[chased] }
   }
 
-  expect Set.of(settle(invented, given)).size == Part.all.size
+  expect Set.of(settle(invented, given).values()).size == bearers.size
 }
 
-test "the cat has a name of its own even if every part takes the one that it would have had" {
-  var names = names_of(4)
-  expect alias(names) == "Bishop"
-  for i in 0..names.size {
-    names[i] = alias(names).lower_ascii()
-    expect not names.has(alias(names).lower_ascii())
+test "the cat has a name of its own even if everyone else takes the one that it would have had" {
+  invented = family_of(4).names
+  var given = Names()
+  expect settle(invented, given)[:cat] == "Bishop"
+  for bearer in nameable {
+    given[bearer] = settle(invented, given)[:cat].lower_ascii()
+    expect not given.values().has(settle(invented, given)[:cat].lower_ascii())
   }
 }

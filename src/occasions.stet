@@ -1,5 +1,6 @@
 import ./calendar { Month }
-import ./family { Family, Role }
+import ./family { Family }
+import ./people { Role }
 
 // When in the couple's life a memory can have happened.
 pub type Occasion =

@@ -3,12 +3,13 @@ import system
 import unicode
 import ./births { Contradiction, Event, are_possible, contradiction }
 import ./calendar { Month, month_of, year }
-import ./family { Births, Family, Role, dated_roles }
-import ./naming { Part }
+import ./family { Births, Family, dated_roles }
+import ./naming
+import ./people { Names, nameable }
 import ./story { Story, bears_births, is_consistent }
 
 pub data Particulars {
-  names: Map<Part, Text> = Map(),
+  names: Names = Map(),
   town: Text? = none,
   wedding: Month? = none,
   births: Births = Map(),
@@ -24,9 +25,9 @@ pub fn parse(names: [Text], town: Str?, wedding: Str?, born: [Text] = []) -> Par
   var given = Particulars {}
   for pair in names {
     (word, some(typed)) = pair.cut('=') else fail Refusal { message: "--name takes ROLE=NAME" }
-    part = Part.all.first_where(part => part.word == word)
+    bearer = nameable.first_where(bearer => bearer.word() == word)
       else fail Refusal { message: "--name has an unknown role" }
-    given.names[part] = tidied(typed, "--name {part.word}", longest_name)
+    given.names[bearer] = tidied(typed, "--name {word}", longest_name)
   }
 
   if town is some(typed) { given.town = tidied(typed, "--town", longest_town) }
@@ -37,7 +38,7 @@ pub fn parse(names: [Text], town: Str?, wedding: Str?, born: [Text] = []) -> Par
 
   for pair in born {
     (word, some(typed)) = pair.cut('=') else fail Refusal { message: "--born takes ROLE=YYYY" }
-    role = dated_roles.first_where(role => word_for(role) == word)
+    role = dated_roles.first_where(role => role.word == word)
       else fail Refusal { message: "--born takes only the roles that --help lists for it" }
     given.births[role] = parse_birth_year(typed)
       else fail Refusal { message: "--born {word} has to be four digits, from 1850 to 2099" }
@@ -45,8 +46,6 @@ pub fn parse(names: [Text], town: Str?, wedding: Str?, born: [Text] = []) -> Par
 
   given
 }
-
-fn word_for(role: Role) -> Str { Part.all[Int(role)].word }
 
 fn tidied(typed: Str, option: LogLine, longest: Int) -> Text {
   bytes = system.raw_name_bytes(typed)
@@ -101,8 +100,7 @@ pub fn Particulars.retell(self, invented: Story) -> Story {
   claim if @births.is_empty() { succeeds }
 
   var tale = invented.redated(@wedding else invented.family.wedding)
-  tale.family = tale.family.renamed(naming.settle(tale.family.names(), @names))
-  tale.family.alias = naming.alias(tale.family.names())
+  tale.family.names = naming.settle(tale.family.names, @names)
   if @town is some(town) { tale.town = town }
 
   // The births come after the past has moved, so that they don't move with it.
@@ -127,10 +125,10 @@ pub fn Particulars.are_too_young_for(self, invented: Family) -> Bool {
 fn explained(found: Contradiction) -> LogLine {
   match found {
     :too_late(role, event, year) => {
-      "the {word_for(role)} has to be born by {year - event.age}, {event.words} in {year}"
+      "the {role.word} has to be born by {year - event.age}, {event.words} in {year}"
     }
     :too_close(kin) => {
-      (elder, younger) = (word_for(kin.elder), word_for(kin.younger))
+      (elder, younger) = (kin.elder.word, kin.younger.word)
       "the {elder} has to be at least {kin.least_gap()} years older than the {younger}"
     }
   }

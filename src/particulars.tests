@@ -1,5 +1,6 @@
 import ./calendar { date }
 import ./carriers { Carrier }
+import ./people { Bearer, Role }
 import ./scenes { Scene }
 import ./seeded { story_of }
 import ./vow
@@ -64,33 +65,39 @@ test "a town changes nothing but its own name" (seed: u32) {
     == invented.text(0).replace(invented.town, "Ely")
 }
 
-test "a name replaces the invented one everywhere, and changes nothing else" (
-  seed: u32,
-  part: Part,
-) {
+test "a name replaces the invented one everywhere, and changes nothing else" (seed: u32) {
+  bearer = each(nameable)
   invented = story_of(seed)
   name = "[groom] [bride] [, Jr. | & <"
-  tale = Particulars { names: Map.of_pairs([(part, name)]) }.retell(invented)
+  tale = Particulars { names: Map.of_pairs([(bearer, name)]) }.retell(invented)
   phrases = vow.phrases("I, [bride], take you, [groom], always") else panic("it has words")
   before = invented.text(0) + vow.listing(vow.spoken(phrases, invented.family))
   after = tale.text(0) + vow.listing(vow.spoken(phrases, tale.family))
 
-  replaced = invented.family.names()[Int(part)]
+  replaced = invented.family.names[bearer]
   expect after.replace(name, replaced) == before
   expect not after.replace("’", " ").split_in(ascii_set(" ,.\n")).has(replaced)
 }
 
-fn names(pairs: [Text]) -> Map<Part, Text> { parse(pairs, none, none).names }
+fn names(pairs: [Text]) -> Names { parse(pairs, none, none).names }
 
 test "a name is all that follows the first =, and the last for a role wins" {
   expect names(["bride=Anne", "nana=a=b", "bride=  Mary   O'Hara "])
-    == Map.of_pairs([(Part.bride, "Mary O’Hara"), (Part.gran, "a=b")])
+    == Map.of_pairs([(Bearer.person(:bride), "Mary O’Hara"), (Bearer.person(:gran), "a=b")])
   expect names(["dog= {"é".repeat(30)}"]).size == 1
 }
 
 test "a name needs a role that's spelt just so, and at most 30 characters" {
-  wrong =
-    each("bride", "=Bob", "uncle=Bob", "gran=Ivy", "Bride=Ann", "dog=", "dog={"é".repeat(31)}")
+  wrong = each(
+    "bride",
+    "=Bob",
+    "uncle=Bob",
+    "gran=Ivy",
+    "cat=Tom",
+    "Bride=Ann",
+    "dog=",
+    "dog={"é".repeat(31)}",
+  )
   expect names([wrong, "dog=Rex"]) fails Refusal { .. }
 }
 
@@ -127,7 +134,8 @@ test "a birth changes its own year, which the wedding doesn't move, and nothing 
   role = dated_roles[index]
   usual = Particulars { wedding }.retell(invented)
   life = usual.family.life(role)
-  name = if role == :father { "{life.name} {usual.family.surname}" } else { life.name }
+  surname = if role == :father { " {usual.family.names[:her_family]}" } else { "" }
+  name = usual.family.name(role) + surname
   lead = if life.died is none { "{name} (b. " } else { "{name} (" }
   real = life.born / 12 - 3
 
@@ -171,7 +179,8 @@ fn words_of(sentence: Str) -> List<Text> {
 }
 
 // The names are found in the finished words, so it doesn't matter where they come from.
-test "any name that a memory can have, once it's given to someone, is theirs alone" (part: Part) {
+test "any name that a memory can have, once it's given to someone, is theirs alone" {
+  bearer = each(nameable)
   invented = story_of(4)
   found = all_sentences(invented.family).flat_map(sentence => {
     words_of(sentence)[1..].filter(word => word.chars.any(unicode.is_upper))
@@ -179,7 +188,7 @@ test "any name that a memory can have, once it's given to someone, is theirs alo
 
   for name in Set.of(found) {
     if not_names.split(' ').has(name) { continue }
-    real = Particulars { names: Map.of_pairs([(part, name.upper_ascii())]) }.retell(invented)
+    real = Particulars { names: Map.of_pairs([(bearer, name.upper_ascii())]) }.retell(invented)
     theirs = all_sentences(real.family).filter(sentence => words_of(sentence).has(name))
     expect theirs == []
   }

@@ -3,8 +3,9 @@ import random { Rng }
 import ./calendar { Month }
 import ./carriers { Carrier }
 import ./chance { shuffled }
-import ./family { Family, Role }
+import ./family { Family }
 import ./journey { Journey, Speck, Stop }
+import ./people { Role }
 import ./scenes { Scene }
 import ./wording { Mention, are_true, mentions }
 

@@ -1,5 +1,6 @@
 import random
-import ./family { Role, invent }
+import ./family { invent }
+import ./people { Role }
 import ./seeded { family_of }
 
 test "lines share places only with their neighbours, and once at most" (seed: u32) {

@@ -9,8 +9,9 @@
 // - The niece may be only three. Words that need someone older have a Pursuit in histories.tests.
 import ./calendar { Month, Season }
 import ./carriers { Carrier }
-import ./family { Births, Family, Role }
+import ./family { Births, Family }
 import ./occasions { Occasion }
+import ./people { Role }
 import ./places { Place }
 import ./wording { Mention, are_true, mentions }
 
@@ -147,7 +148,7 @@ pub table Scene | place: Place | from: Carrier? | to: Carrier | occasion: Occasi
   a_vote         | :barber        | :dog       | :beard     | :together   | :all_year | "[best_man] came in to lose the beard, but [dog] licked it, and he took that as a vote."
   two_laps       | :lido          | :dog       | :rabbit    | :together   | :summer   | "[niece] let her rabbit ride [dog] twice round the paddling pool, against the by-laws."
   second_post    | :post_office   | :cat       | :postbag   | :together   | :all_year | "[neighbour]'s cat did the whole second delivery from inside the postman's bag."
-  bishop         | :vicarage      | :cat       | :hymn_book | :together   | :all_year | "[neighbour]'s cat was found asleep on the hymn books, leading a second life under the name of [alias]."
+  bishop         | :vicarage      | :cat       | :hymn_book | :together   | :all_year | "[neighbour]'s cat was found asleep on the hymn books, leading a second life under the name of [cat]."
   lagoon         | :next_door     | :cat       | :jigsaw    | :together   | :all_year | "[neighbour] had all of Venice done except the sky when her cat lay down in the lagoon."
   warm_wash      | :launderette   | :cat       | :cardigan  | :together   | :all_year | "[bride] lifted [neighbour]'s cat out of the warm washing, and her cardigan came too."
   final_warning  | :next_door     | :postbag   | :book      | :together   | :all_year | "The postman left a final warning about the poems with [neighbour], and [bride] used it to mark her place."

@@ -1,5 +1,6 @@
 import random
-import ./family { Role, invent }
+import ./family { invent }
+import ./people { Role }
 import ./seeded { family_of }
 
 fn is_one_sentence(text: Str) -> Bool {

@@ -2,8 +2,9 @@
 import random { Rng }
 import ./calendar { Month, date, year }
 import ./chance { one_of, shuffled }
-import ./family { Births, Family, Role }
+import ./family { Births, Family }
 import ./journey { Journey, Stop }
+import ./people { Role }
 import ./places { Place }
 import ./routes
 import ./scenes

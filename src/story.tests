@@ -1,4 +1,3 @@
-import ./family { Role }
 import ./seeded { story_of }
 
 test "Pollen starts at the quarrel, and Dust in the wardrobe after the father has died" (

@@ -1,28 +1,29 @@
 // A memory names its people by tags, as in "[bride] missed [late father]". The same tags say who
 // has to be where for the memory to be true, so its words can't drift apart from its facts.
 import ./calendar { Month }
-import ./family { Family, Role, Whereabouts }
+import ./family { Family, Whereabouts }
+import ./people { Bearer, Role }
 
 pub data Mention { role: Role, whereabouts: Whereabouts }
 
-// This tag is only the name that the cat goes by, and says nothing of where anyone is.
-const alias_tag = "alias"
-
-fn parse_tag(tag: Str) -> Mention {
+// Returns whose name the tag stands for, and where it says that they are.
+fn parse_tag(tag: Str) -> (Bearer, Whereabouts) {
   (first, rest) = tag.cut(' ')
-  (whereabouts, name) = if rest is some(name) {
-    (Whereabouts.from_name(first) else panic("a tag has unknown whereabouts"), name)
+  (whereabouts, word) = if rest is some(word) {
+    (Whereabouts.from_name(first) else panic("a tag has unknown whereabouts"), word)
   } else {
     (Whereabouts.about, first)
   }
 
-  Mention { role: Role.from_name(name) else panic("a tag has an unknown role"), whereabouts }
+  (Bearer.from_tag(word) else panic("a tag has an unknown bearer"), whereabouts)
 }
 
+// The people that it tags.
 pub fn mentions(template: Str) -> List<Mention> {
   template.split('[').filter_map(part => {
-    (tag, rest) = part.cut(']')
-    if rest is none or tag == alias_tag { none } else { parse_tag(tag) }
+    (tag, some(_)) = part.cut(']') else return none
+    (:person(role), whereabouts) = parse_tag(tag) else return none
+    Mention { role, whereabouts }
   })
 }
 
@@ -34,13 +35,12 @@ pub fn are_true(cast: [Mention], family: Family, month: Month) -> Bool {
   cast.all(mention => family.whereabouts(mention.role, month) == mention.whereabouts)
 }
 
-// Replaces each tag with what the family calls that person.
+// Replaces each tag with the name that the family uses.
 pub fn fill(template: Str, family: Family) -> Text {
   var text = ""
   for part in template.split('[') {
     match part.cut(']') {
-      (wording.alias_tag, some(rest)) => text.add("{family.alias}{rest}")
-      (tag, some(rest)) => text.add("{family.called(parse_tag(tag).role)}{rest}")
+      (tag, some(rest)) => text.add("{family.spoken_name(parse_tag(tag).0)}{rest}")
       (plain, none) => text.add(plain)
     }
   }
