@@ -1,11 +1,12 @@
 // Draws the map itself: zones, tracks, stations and their labels.
 import markup
+import ./blocks { Block }
 import ./chart { Chart }
 import ./clearance { Run }
 import ./geometry { Point, origin }
 import ./ground
 import ./labels { ink, memory_style }
-import ./lettering { Block, Style }
+import ./lettering { Style }
 import ./network { Link }
 import ./river
 import ./scenery { Feature, Glyph, glyph_height, glyph_width }

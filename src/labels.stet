@@ -1,8 +1,9 @@
 // What's written beside each station.
 import unicode
+import ./blocks { Block }
 import ./calendar { date }
 import ./geometry { Point, Shape }
-import ./lettering { Block, Style }
+import ./lettering { Style }
 import ./network { Site }
 import ./places { Place }
 import ./story { Story }

@@ -1,13 +1,14 @@
 // The title above the map, and the panels below it.
 import markup
 import unicode
+import ./blocks { Block }
 import ./calendar { date }
 import ./drawing { stop_marker, thin_track_width, track_width }
 import ./geometry { Point }
 import ./ground
 import ./journey { Journey }
 import ./labels { faded, ink, memory_style, name_style, plate_style }
-import ./lettering { Block, Style }
+import ./lettering { Style }
 import ./story { Story }
 import ./svg
 

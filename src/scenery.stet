@@ -1,11 +1,12 @@
 // Fills the quiet parts of the map: the river's name, the districts, and the lime trees.
 import random { Rng }
 import unicode
+import ./blocks { Block }
 import ./chance { one_of, shuffled }
 import ./clearance { is_clear }
 import ./geometry { Point, Shape }
 import ./ground
-import ./lettering { Block, Style }
+import ./lettering { Style }
 
 pub type Glyph = house | terrace | spire | chimney | tree | lime
 

@@ -1,7 +1,8 @@
 // The few SVG elements that the map is made of.
 import markup
+import ./blocks { Block, Row, plate_margin_x, plate_margin_y }
 import ./geometry { Point }
-import ./lettering { Block, Face, Row, plate_margin_x, plate_margin_y }
+import ./lettering { Face }
 
 pub const paper = "#fffdf7"
 

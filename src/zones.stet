@@ -1,7 +1,8 @@
 // The fare zones: one ring for each phrase of the vow, with the last phrase around Ah.
+import ./blocks { Block }
 import ./direction { Direction }
 import ./ground
-import ./lettering { Block, Style }
+import ./lettering { Style }
 import ./vow { Phrases }
 
 // `inner` and `outer` are measured up the aisle from its end. `name` is written between them.

@@ -1,0 +1,68 @@
+// Stacks rows of text into blocks, which are what's placed on the map and drawn.
+import ./direction
+import ./lettering { Style }
+import ./pieces
+
+// A row's `top` is measured from the top of its block. A `plate` is a colour to put behind it. Its
+// text may have codes from `direction.marked`, which take no room.
+pub data Row { text: Text, style: Style, top: Int, width: Int, plate: Text? = none }
+
+// Rows of text, one under another.
+pub type Block {
+  pub readonly rows: List<Row> = [],
+  pub readonly width: Int = 0,
+  pub readonly height: Int = 0,
+}
+
+pub fn Block.new() -> Block { Block {} }
+
+pub fn Block.of(text: Str, style: Style, names: [Text] = []) -> Block {
+  var block = Block {}
+  block.add_row(text, style, names)
+  block
+}
+
+pub fn Block.add_row(edit self, text: Str, style: Style, names: [Text] = []) {
+  @add_rows([text], text, style, names)
+}
+
+// The rows are cut from `text`.
+fn Block.add_rows(edit self, rows: [Text], text: Str, style: Style, names: [Text]) {
+  for i, marked in direction.marked(rows, text, style.direction, names) {
+    width = style.width(rows[i])
+    @rows.push(Row { text: marked, style, top: @height, width })
+    @width = max(@width, width)
+    @height += style.height()
+  }
+}
+
+pub fn Block.add_wrapped(edit self, text: Str, style: Style, max_width: Int, names: [Text] = []) {
+  @add_rows(style.wrap_evenly(text, max_width, names), text, style, names)
+}
+
+// Like `add_wrapped`, for a phrase of the vow. It's set smaller, if a name or a piece of a word
+// would otherwise make a row too wide.
+pub fn Block.add_phrase(edit self, phrase: Str, style: Style, max_width: Int, names: [Text]) {
+  text = pieces.tied(phrase)
+  var smaller = copy style
+  while smaller.wrap(text, max_width, names, :between_pieces)
+      .any(row => smaller.width(row) > max_width) {
+    smaller.size -= 1
+  }
+
+  rows = smaller.wrap_evenly(text, max_width, names, :between_pieces)
+  @add_rows(rows.map(row => pieces.untied(row)), phrase, smaller, names)
+}
+
+pub fn Block.add_space(edit self, height: Int) { @height += height }
+
+// How far a plate goes beyond its text, on each side.
+pub const plate_margin_x = 9
+pub const plate_margin_y = 3
+
+pub fn Block.add_plate(edit self, text: Str, style: Style, colour: Str) {
+  width = style.width(text) + 2 * plate_margin_x
+  @rows.push(Row { text, style, top: @height + plate_margin_y, width, plate: colour })
+  @width = max(@width, width)
+  @height += style.height() + 2 * plate_margin_y
+}
