@@ -1,7 +1,7 @@
 // Stacks rows of text into blocks, which are what's placed on the map and drawn.
+import ./columns { Column }
 import ./direction
 import ./lettering { Style }
-import ./pieces
 
 // A row's `top` is measured from the top of its block. A `plate` is a colour to put behind it. Its
 // text may have codes from `direction.marked`, which take no room.
@@ -37,21 +37,15 @@ fn Block.add_rows(edit self, rows: [Text], text: Str, style: Style, names: [Text
 }
 
 pub fn Block.add_wrapped(edit self, text: Str, style: Style, max_width: Int, names: [Text] = []) {
-  @add_rows(style.wrap_evenly(text, max_width, names), text, style, names)
+  rows = Column { style, max_width, kept_whole: names }.wrap_prose(text)
+  @add_rows(rows, text, style, names)
 }
 
 // Like `add_wrapped`, for a phrase of the vow. It's set smaller, if a name or a piece of a word
 // would otherwise make a row too wide.
 pub fn Block.add_phrase(edit self, phrase: Str, style: Style, max_width: Int, names: [Text]) {
-  text = pieces.tied(phrase)
-  var smaller = copy style
-  while smaller.wrap(text, max_width, names, :between_pieces)
-      .any(row => smaller.width(row) > max_width) {
-    smaller.size -= 1
-  }
-
-  rows = smaller.wrap_evenly(text, max_width, names, :between_pieces)
-  @add_rows(rows.map(row => pieces.untied(row)), phrase, smaller, names)
+  (rows, fitted) = Column { style, max_width, kept_whole: names }.wrap_phrase(phrase)
+  @add_rows(rows, phrase, fitted, names)
 }
 
 pub fn Block.add_space(edit self, height: Int) { @height += height }

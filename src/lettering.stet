@@ -1,9 +1,7 @@
-// Measures and wraps text. The SVG pins each row to the width that's worked out here, so a name
-// keeps to its place even in a viewer that has none of these fonts.
+// Measures text. The SVG pins each row to the width that's worked out here, so a name keeps to its
+// place even in a viewer that has none of these fonts.
 import unicode
-import unicode/wrapping
 import ./direction { Direction }
-import ./pieces
 
 pub type Face = sans | bold | italic
 
@@ -53,7 +51,6 @@ fn look_alike(grapheme: Str) -> u8 {
   match grapheme {
     "’" => '\''
     "·" => '.'
-    pieces.tie => ' '
     "–" => '0'
     else => unicode.nfd(grapheme)[0]
   }
@@ -74,7 +71,7 @@ pub data Style {
 }
 
 // In thousandths of a pixel.
-fn Style.exact_width(self, text: Str) -> Int {
+pub fn Style.exact_width(self, text: Str) -> Int {
   var total = 0
   for grapheme in unicode.graphemes(text) { total += @face.grapheme_width(grapheme) + @tracking }
   total * @size
@@ -94,128 +91,3 @@ pub fn Style.height(self) -> Int { (@size * 118).ceil_div(100) }
 
 // How far the baseline is below the top of a row.
 pub fn Style.ascent(self) -> Int { @size * 93 / 100 }
-
-// Where a word may be broken.
-pub type Breaks = anywhere | between_pieces
-
-// Breaks text at its spaces, and inside any word that's too wide for a row of its own. A piece, or
-// a short word from one of `names`, is never broken, so its row may be too wide.
-pub fn Style.wrap(
-  self,
-  text: Str,
-  max_width: Int,
-  names: [Text] = [],
-  breaks: Breaks = :anywhere,
-) -> List<Text> {
-  var rows = List<Text>()
-  for row in wrapping.at_spaces(text, F64(max_width * 1000), word => F64(@exact_width(word))) {
-    var runs = @unbroken_runs(row, max_width, names), part = "", width = 0
-    if breaks == :between_pieces { runs = pieces.of_runs(runs) }
-    for run in runs {
-      extra = @exact_width(run)
-      if width + extra > max_width * 1000 and not part.is_empty() {
-        rows.push(replace(edit part, ""))
-        width = 0
-      }
-
-      part.add(run)
-      width += extra
-    }
-
-    if not part.is_empty() { rows.push(part) }
-  }
-
-  rows
-}
-
-// Cuts a row that's too wide wherever it may be broken. A name needn't have spaces around it, as a
-// vow in Chinese has none.
-fn Style.unbroken_runs(self, row: Str, max_width: Int, names: [Text]) -> List<Text> {
-  if @width(row) <= max_width { return [row] }
-
-  words = @whole_words(row, names, max_width)
-  var runs = List<Text>(), start = 0, at = 0, held = List<Hold>()
-  for grapheme in unicode.graphemes(row) {
-    for word in words.filter(word => row[at..].starts_with(word)) {
-      hold = Hold { at, size: word.size, end: past_ending(row, at + word.size) }
-
-      // Matches can overlap without end, as those of "LULU" do in "LULULULU". So when they no
-      // longer fit in a row together, only the longer is kept whole.
-      if at > start and @width(row[start..hold.end]) > max_width {
-        if held.any(other => other.at + other.size > at and other.size >= word.size) { continue }
-        runs.push(row[start..at])
-        start = at
-        held.clear()
-      }
-
-      held.push(hold)
-    }
-
-    at += grapheme.size
-    held.retain(hold => hold.end > at)
-    if held.is_empty() {
-      runs.push(row[start..at])
-      start = at
-    }
-  }
-
-  runs
-}
-
-// Where a name's word is in a row. `end` is past any ending that has to stay with it.
-data Hold { at: Int, size: Int, end: Int }
-
-// In characters.
-const longest_whole_word = 15
-
-// The names' words in this row, and their parts between hyphens, that are short or will fit a row.
-fn Style.whole_words(self, row: Str, names: [Text], max_width: Int) -> List<Text> {
-  var found = List<Text>()
-  for name in names {
-    for word in name.split(' ') {
-      if row.contains(word) { found.push_unique(word) }
-      for part in word.split('-') {
-        if row.contains(part) { found.push_unique(part) }
-      }
-    }
-  }
-
-  found.filter(word => {
-    not word.is_empty()
-      and (word.char_count() <= longest_whole_word or @width("{word}’s—") <= max_width)
-  })
-}
-
-// Skips the ’s and one mark of punctuation that may end a word, so that neither starts a row.
-fn past_ending(row: Str, at: Int) -> Int {
-  rest = row[at..].trim_prefix("’s")
-  mark = unicode.first_graphemes(rest, 1)
-  row.size
-    - rest.size
-    + if mark.chars.all(unicode.is_punctuation_or_symbol) { mark.size } else { 0 }
-}
-
-// Like `wrap`, with as many rows, but as narrow as they can be, so that no word is left on its own.
-pub fn Style.wrap_evenly(
-  self,
-  text: Str,
-  max_width: Int,
-  names: [Text] = [],
-  breaks: Breaks = :anywhere,
-) -> List<Text> {
-  var rows = @wrap(text, max_width, names, breaks), too_narrow = max_width / 2, enough = max_width
-  while rows.size > 1 and enough - too_narrow > 4 {
-    width = (too_narrow + enough) / 2
-
-    // This breaks anywhere, so that a width that some word doesn't fit is found to be too narrow.
-    narrower = @wrap(text, width, names)
-    if narrower.size == rows.size and narrower.join(" ") == rows.join(" ") {
-      rows = narrower
-      enough = width
-    } else {
-      too_narrow = width
-    }
-  }
-
-  rows
-}

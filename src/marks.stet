@@ -24,6 +24,9 @@ pub fn is_closer(char: Char) -> Bool {
   unicode.category(char) is :close_punctuation | :final_punctuation
 }
 
+// Whether this is only punctuation that belongs to the word before it. French puts a space there.
+pub fn is_loose(word: Str) -> Bool { word.chars.all(char => is_pause(char) or is_closer(char)) }
+
 // These are written with no spaces. Unicode gives no one script to the marks in their own blocks,
 // such as the ー that lengthens a vowel.
 pub fn is_chinese_or_japanese(char: Char) -> Bool {

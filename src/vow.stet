@@ -3,8 +3,8 @@ import random { Rng }
 import unicode
 import ./family { Family }
 import ./marks {
-  either_side, has_word, is_chinese_or_japanese, is_closer, is_in_word, is_pause, is_punctuation,
-  is_visible,
+  either_side, has_word, is_chinese_or_japanese, is_closer, is_in_word, is_loose, is_pause,
+  is_punctuation, is_visible,
 }
 
 pub type Phrases = List<Text> where it.size > 0
@@ -108,8 +108,7 @@ fn Clause.ends_in_comma(self) -> Bool {
 fn clauses(vow: Str) -> List<Clause> {
   var found = List<Clause>(), clause = Clause {}, pause: Char? = none, is_after_digit = false
   for word in vow.split(' ') {
-    // French puts a space before a closing quote.
-    if pause is not none and not word.chars.all(char => is_pause(char) or is_closer(char)) {
+    if pause is not none and not is_loose(word) {
       found.push(replace(edit clause, Clause {}))
       pause = none
     }
