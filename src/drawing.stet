@@ -1,6 +1,6 @@
 // Draws the map itself: zones, tracks, stations and their labels.
 import markup
-import ./blocks { Block }
+import ./blocks { Block, Keep }
 import ./chart { Chart }
 import ./clearance { Run }
 import ./geometry { Point, origin }
@@ -27,7 +27,7 @@ pub fn map(chart: Chart, plan: [Zone]) -> Html {
   stations = List.filled_by(chart.network.nodes.size, node => station(chart, node))
   water = svg.stroke(svg.rounded(chart.river, 60), water_colour, 2 * river.half_width)
   features = chart.scenery.map(each => feature(each))
-  "{zone_rings(plan)}{svg.group("river", [water])}{features}{zone_names(plan)}{tracks}{stations}"
+  "{zone_rings(plan)}{svg.group("river", [water])}{features}{zone_captions(plan)}{tracks}{stations}"
 }
 
 fn zone_rings(plan: [Zone]) -> Html {
@@ -45,13 +45,13 @@ fn zone_rings(plan: [Zone]) -> Html {
   svg.group("zones", rings)
 }
 
-fn zone_names(plan: [Zone]) -> Html {
-  names = plan.reversed().map(zone => {
-    top = Point { x: 0, y: -(zone.inner + zone.outer + zone.name.height) / 2 }
-    svg.group("zone", [svg.block(zone.name, top, :centre)])
+fn zone_captions(plan: [Zone]) -> Html {
+  captions = plan.reversed().map(zone => {
+    top = Point { x: 0, y: -(zone.inner + zone.outer + zone.caption.height) / 2 }
+    svg.group("zone", [svg.block(zone.caption, top, :centre)])
   })
 
-  "<g transform='translate(0 {-ground.aisle_end}) scale({zone_scale(plan)})'>\n{names}</g>\n"
+  "<g transform='translate(0 {-ground.aisle_end}) scale({zone_scale(plan)})'>\n{captions}</g>\n"
 }
 
 // Each outline stands on its box's bottom left corner.
@@ -172,7 +172,7 @@ fn terminus_block(sneeze: Str, names: [Text], size: Int, width: Int) -> Block {
     Block.of("GRAND TERMINUS", Style { face: :bold, size: 11, colour: "#e9c979", tracking: 160 })
   words.add_row("Ah", Style { face: :bold, size: 84, colour: paper })
   words.add_space(-12)
-  words.add_wrapped(sneeze, Style { ..memory_style, size, colour: paper }, width, names)
+  words.add_wrapped(sneeze, Style { ..memory_style, size, colour: paper }, width, Keep.names(names))
   words
 }
 

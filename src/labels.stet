@@ -1,6 +1,6 @@
 // What's written beside each station.
 import unicode
-import ./blocks { Block }
+import ./blocks { Block, Keep }
 import ./calendar { date }
 import ./geometry { Point, Shape }
 import ./lettering { Style }
@@ -82,7 +82,8 @@ fn stop_label(story: Story, place: Place, size: Int) -> Label {
 }
 
 fn add_told(edit block: Block, story: Story, template: Str, style: Style) {
-  block.add_wrapped(story.tell(template), style, label_width, story.family.proper_names())
+  keep = Keep.names(story.family.proper_names())
+  block.add_wrapped(story.tell(template), style, label_width, keep)
 }
 
 fn add_name(edit block: Block, name: Str, style: Style) -> Name {

@@ -1,7 +1,7 @@
 // The title above the map, and the panels below it.
 import markup
 import unicode
-import ./blocks { Block }
+import ./blocks { Block, Keep }
 import ./calendar { date }
 import ./drawing { stop_marker, thin_track_width, track_width }
 import ./geometry { Point }
@@ -36,7 +36,8 @@ pub fn banner(story: Story, seed: u64, top: Int) -> Html {
   groom = "{family.called(:groom)} {family.names[:his_family]}"
   subtitle = "How every speck got to the wedding of {bride} and {groom}, {date(family.wedding)}"
   subtitle_style = Style { face: :italic, size: 32, colour: "#e9c979" }
-  title.add_row(subtitle, subtitle_style.fitting(subtitle, subtitle_width), family.proper_names())
+  fitted = subtitle_style.fitting(subtitle, subtitle_width)
+  title.add_row(subtitle, fitted, in_own_direction: family.proper_names())
 
   edge = ground.half_width + ground.margin
   var parts: List<Html> = [svg.rectangle(Point { x: -edge, y: top }, 2 * edge, banner_height, ink)]
@@ -57,7 +58,7 @@ fn town_heading(town: Str, max_width: Int) -> Block {
   // Spaced letters aren't squeezed to fit, so they'd collide if they were wider than was guessed.
   tracking = if lettering.is_estimated(capitals) { 0 } else { plate_style.tracking }
   style = Style { ..plate_style, size: 44, tracking }
-  Block.of(capitals, style.fitting(capitals, max_width), [capitals])
+  Block.of(capitals, style.fitting(capitals, max_width), in_own_direction: [capitals])
 }
 
 // Something that's been drawn, and how far down the sheet it goes.
@@ -76,13 +77,13 @@ pub fn panels(story: Story, top: Int) -> Panel {
   })
 
   lower = bottom_of(strips) + 50
-  names = story.family.proper_names()
+  keep = Keep.names(story.family.proper_names())
   var notes = List<Panel>()
   for column, history in story.family.histories() {
     var block = Block.new()
-    block.add_wrapped(history.title, name_style, width, names)
+    block.add_wrapped(history.title, name_style, width, keep)
     block.add_space(6)
-    block.add_wrapped(history.text, Style { ..memory_style, size: 20 }, width, names)
+    block.add_wrapped(history.text, Style { ..memory_style, size: 20 }, width, keep)
     corner = Point { x: left + column * (width + gutter), y: lower + 56 }
     notes.push(Panel { drawn: svg.block(block, corner, :left), bottom: corner.y + block.height })
   }
@@ -113,7 +114,7 @@ fn strip(story: Story, journey: Journey, corner: Point, width: Int) -> Panel {
   colour = journey.speck.colour
   title = Block.of("{journey.speck.title} Line", Style { face: :bold, size: 28, colour })
   var parts: List<Html> = [svg.block(title, corner, :left)]
-  (names, text_width) = (story.family.proper_names(), width - 42)
+  (keep, text_width) = (Keep.names(story.family.proper_names()), width - 42)
   first = corner.moved(14, 62)
   var at = first
   for stop in journey.stops {
@@ -125,7 +126,7 @@ fn strip(story: Story, journey: Journey, corner: Point, width: Int) -> Panel {
 
     var words = Block.of(station.name, Style { ..name_style, size: 19 })
     ride = story.tell(stop.scene.to.ride)
-    words.add_wrapped(ride, Style { ..plain_style, size: 16, colour }, text_width, names)
+    words.add_wrapped(ride, Style { ..plain_style, size: 16, colour }, text_width, keep)
     parts.push(svg.block(words, at.moved(28, -11), :left))
     when = Block.of(date(stop.month), Style { ..plain_style, size: 15, colour: faded })
     parts.push(svg.block(when, Point { x: corner.x + width - 70, y: at.y - 8 }, :right))
@@ -137,7 +138,7 @@ fn strip(story: Story, journey: Journey, corner: Point, width: Int) -> Panel {
     story.tell(journey.carrier().arrival),
     Style { ..memory_style, size: 20 },
     text_width,
-    names,
+    keep,
   )
   parts.extend([svg.circle(at, 14, ink), svg.block(arrival, at.moved(28, -11), :left)])
   line = svg.stroke(svg.rounded([first, at], 0), colour, 8)

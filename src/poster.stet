@@ -14,9 +14,9 @@ import ./zones
 // `phrases` still have their tags, so that no name can turn the vow round.
 pub fn render(invented: Chart, given: Particulars, phrases: Phrases, seed: u64) -> Text {
   chart = invented.retold(given)
-  people = chart.story.family.proper_names() + [chart.story.town]
+  proper_names = chart.story.family.proper_names() + [chart.story.town]
   usual_direction = direction.of_most_words(phrases.join(" "))
-  plan = zones.plan(vow.spoken(phrases, chart.story.family), usual_direction, people)
+  plan = zones.plan(vow.spoken(phrases, chart.story.family), usual_direction, proper_names)
 
   (left, top) = (-ground.half_width - margin, -ground.half_height - 50 - legend.banner_height)
   panels = legend.panels(chart.story, ground.half_height + 50)

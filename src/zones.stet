@@ -1,12 +1,12 @@
 // The fare zones: one ring for each phrase of the vow, with the last phrase around Ah.
-import ./blocks { Block }
+import ./blocks { Block, Keep }
 import ./direction { Direction }
 import ./ground
 import ./lettering { Style }
 import ./vow { Phrases }
 
-// `inner` and `outer` are measured up the aisle from its end. `name` is written between them.
-pub data Zone { name: Block, inner: Int, outer: Int }
+// `inner` and `outer` are measured up the aisle from its end. `caption` is written between them.
+pub data Zone { caption: Block, inner: Int, outer: Int }
 
 // The length of the aisle. A long vow needs more, and then the rest of the map is enlarged to
 // match.
@@ -14,8 +14,8 @@ pub const usual_depth = ground.half_height - ground.aisle_end
 
 const number_style = Style { face: :bold, size: 12, colour: "#8a7d66", tracking: 220 }
 
-// How the names are set. They grow from `size` at Ah by up to `growth`, and the outermost zone is
-// at least `spread` deeper than its name needs.
+// How the captions are set. They grow from `size` at Ah by up to `growth`, and the outermost zone
+// is at least `spread` deeper than its caption needs.
 table Setting | is_numbered: Bool | size: Int | growth: Int | margin: Int | spread: Size {
   roomy       | true              | 24        | 16          | 7           | 30
   compact     | false             | 22        | 0           | 2           | 12
@@ -23,64 +23,65 @@ table Setting | is_numbered: Bool | size: Int | growth: Int | margin: Int | spre
 
 spec fn Zone.depth(self) -> Int { @outer - @inner }
 
-// The zones run outward from Ah with no gap or overlap, and each is deeper than its name is tall.
-// None is deeper than the one outside it, and the last is deeper than the first.
+// The zones run outward from Ah with no gap or overlap, and each is deeper than its caption is
+// tall. None is deeper than the one outside it, and the last is deeper than the first.
 pub spec fn tighten_toward_ah(zones: [Zone]) -> Bool {
   zones.size > 0
     and zones[0].inner == 0
-    and (every zone in zones { zone.name.height < zone.depth() })
+    and (every zone in zones { zone.caption.height < zone.depth() })
     and (every i in 1..zones.size {
       zones[i].inner == zones[i - 1].outer and zones[i - 1].depth() <= zones[i].depth()
     })
     and (zones.size == 1 or zones[0].depth() < zones[zones.size - 1].depth())
 }
 
-// Returns the zones from Ah outward. `usual_direction` is that of the whole vow, and `people` are
-// the names that it may have, the town's among them.
-pub fn plan(phrases: Phrases, usual_direction: Direction, people: [Text]) -> List<Zone> {
+// Returns the zones from Ah outward. `usual_direction` is that of the whole vow, and `proper_names`
+// are those of the people and the town, which it may mention.
+pub fn plan(phrases: Phrases, usual_direction: Direction, proper_names: [Text]) -> List<Zone> {
   claim result.size == phrases.size and tighten_toward_ah(result)
 
-  roomy = plan_with(phrases, usual_direction, people, :roomy)
+  roomy = plan_with(phrases, usual_direction, proper_names, :roomy)
   is_too_deep = roomy[roomy.size - 1].outer > usual_depth * 5 / 4
-  if is_too_deep { plan_with(phrases, usual_direction, people, :compact) } else { roomy }
+  if is_too_deep { plan_with(phrases, usual_direction, proper_names, :compact) } else { roomy }
 }
 
 fn plan_with(
   phrases: Phrases,
   usual_direction: Direction,
-  people: [Text],
+  proper_names: [Text],
   setting: Setting,
 ) -> List<Zone> {
   claim result.size == phrases.size and tighten_toward_ah(result)
 
-  var names = List<Block>(), distance = 0
+  keep = Keep.names(proper_names)
+  var captions = List<Block>(), distance = 0
   for index, phrase in phrases.reversed() {
-    var name = Block.new()
-    if setting.is_numbered { name.add_row("ZONE {index + 1}", number_style) }
+    var caption = Block.new()
+    if setting.is_numbered { caption.add_row("ZONE {index + 1}", number_style) }
     size = setting.size + min(2 * index, setting.growth * index / phrases.size)
     style = Style {
       face: :italic,
       size,
       colour: "#5b4a33",
-      direction: direction.of_phrase(phrase, usual_direction, people),
+      direction: direction.of_phrase(phrase, usual_direction, proper_names),
     }
 
-    name.add_phrase(phrase, style, ground.aisle_width(distance), people)
-    distance += name.height
-    names.push(name)
+    caption.add_phrase(phrase, style, ground.aisle_width(distance), keep)
+    distance += caption.height
+    captions.push(caption)
   }
 
-  depths = tightening(names.map(name => name.height + 2 * setting.margin), setting.spread)
+  depths = tightening(captions.map(caption => caption.height + 2 * setting.margin), setting.spread)
   var zones = List<Zone>(), inner = 0
-  for index, name in names {
+  for index, caption in captions {
     invariant zones.size == index and inner == if index == 0 { 0 } else { zones[index - 1].outer }
     invariant every i in 0..index {
-      zones[i].name.height == names[i].height
+      zones[i].caption.height == captions[i].height
         and zones[i].depth() == depths[i]
         and zones[i].inner == if i == 0 { 0 } else { zones[i - 1].outer }
     }
 
-    zones.push(Zone { name, inner, outer: inner + depths[index] })
+    zones.push(Zone { caption, inner, outer: inner + depths[index] })
     inner += depths[index]
   }
 

@@ -3,7 +3,7 @@ import ./geometry { Point }
 import ./long_names { longest, spell_out }
 import ./marks { is_visible }
 
-test "the zones spell out the vow, tighten toward Ah, and keep their names in the aisle" (
+test "the zones spell out the vow, tighten toward Ah, and keep their captions in the aisle" (
   lengths: List<u8>,
 ) {
   phrases = Phrases.of(lengths.map(length => "W{"o w".repeat(Int(length) % 40)}")) else return
@@ -11,10 +11,10 @@ test "the zones spell out the vow, tighten toward Ah, and keep their names in th
   expect zones.size == phrases.size and zones[0].inner == 0
   expect zones[zones.size - 1].outer >= usual_depth
   for i, zone in zones {
-    written = zone.name.rows.map(row => row.text).join(" ")
+    written = zone.caption.rows.map(row => row.text).join(" ")
     expect written.trim_prefix("ZONE {i + 1} ") == phrases[phrases.size - 1 - i]
-    expect zone.name.height < zone.outer - zone.inner
-    corner = Point { x: zone.name.width / 2, y: -ground.aisle_end - zone.inner }
+    expect zone.caption.height < zone.outer - zone.inner
+    corner = Point { x: zone.caption.width / 2, y: -ground.aisle_end - zone.inner }
     expect corner.x <= ground.aisle.x.high and corner.x + corner.y <= ground.aisle.sum.high
     if i > 0 {
       expect zone.inner == zones[i - 1].outer
@@ -37,7 +37,7 @@ test "twenty phrases fit without enlarging the sheet much" {
 test "a long name keeps its words whole, even at the narrow end of the aisle" {
   name = each(longest)
   phrase = each("{name}", "and {name}’s,", "私は{name}を夫とし")
-  written = plan([phrase], :from_left, [name])[0].name
+  written = plan([phrase], :from_left, [name])[0].caption
   expect written.width <= ground.aisle_width(0)
   if name == "W".repeat(30) and not phrase.contains("’s") {
     expect written.rows.any(row => row.text.contains(name)) and written.rows[1].style.size == 7
@@ -89,22 +89,22 @@ test "no piece of up to 30 characters is cut, in any zone, and every row fits" (
     .map(phrase => phrase.map(((piece, length)) => piece.spelled(length)))
   vow = Phrases.of(pieces.map(phrase => "{phrase.join("").trim()}")) else return
   for i, zone in plan(vow, :from_left, []).reversed() {
-    rows = zone.name.rows.filter(row => row.style.face == :italic).map(row => row.text)
+    rows = zone.caption.rows.filter(row => row.style.face == :italic).map(row => row.text)
     expect rows.join("").replace(" ", "") == vow[i].replace(" ", "")
     expect ends(rows).all(end => ends(pieces[i]).has(end))
-    expect zone.name.width <= ground.aisle_width(zone.inner)
+    expect zone.caption.width <= ground.aisle_width(zone.inner)
   }
 }
 
 test "Chinese and Japanese are broken between characters, but not before what closes them" {
   ending = each("。", "、", "！？", "」", "。』", "……", "——", ",", "）", "”")
   phrase = "{each("誓", "の", "ン").repeat(each(1..20))}{ending}".repeat(2)
-  rows = plan([phrase], :from_left, [])[0].name.rows[1..]
+  rows = plan([phrase], :from_left, [])[0].caption.rows[1..]
   expect rows.all(row => row.style.size == 24 and not ending.contains(row.text.first_bytes(3)))
 }
 
 fn innermost(phrase: Str) -> List<Text> {
-  plan([phrase], :from_left, ["Jean-Luc"])[0].name.rows[1..].map(row => row.text)
+  plan([phrase], :from_left, ["Jean-Luc"])[0].caption.rows[1..].map(row => row.text)
 }
 
 expect innermost("mine—\"unconditionally\"") == ["mine—", "\"unconditionally\""]
@@ -128,7 +128,7 @@ test "any phrase is written in full, and fits its zone" (words: List<Text>, mark
 
   phrase = unicode.words(text).join(" ")
   if phrase.is_empty() { return }
-  written = plan([phrase], :from_left, ["Jean-Luc", "דן’"])[0].name
+  written = plan([phrase], :from_left, ["Jean-Luc", "דן’"])[0].caption
   rows = written.rows.filter(row => row.style.face == :italic)
   expect visible(rows.map(row => row.text).join("")) == visible(phrase)
   expect written.width <= ground.aisle_width(0) and rows.all(row => row.style.size >= 6)
