@@ -5,7 +5,9 @@
 // - The vow has `vow_words`, which may be cut only between their `pieces`.
 // Either way, the words of the names in `kept_whole` aren't cut. `fits` says what fits a row.
 import unicode
-import ./marks { either_side, has_word, is_chinese_or_japanese, is_in_word, is_loose, is_pause }
+import ./marks {
+  has_word, is_beside_chinese_or_japanese, is_in_number, is_loose, is_outside_word, is_pause,
+}
 
 // In characters. A longer word of a name may be cut if it doesn't fit, and so may a longer piece.
 const longest_whole_word = 15
@@ -163,9 +165,8 @@ fn opens(parts: [Text], at: Int) -> Bool {
 fn is_dash(char: Char) -> Bool { unicode.category(char) is :dash_punctuation }
 
 fn can_break_between(before: Str, after: Str) -> Bool {
-  ending = unicode.split_suffix_where(before, char => not is_in_word(char)).1
-  sides = either_side(before, after)
-  is_in_number = sides.count(unicode.is_digit) == 2
-  sides.any(is_chinese_or_japanese)
-    or ending.chars.any(char => is_dash(char) or (is_pause(char) and not is_in_number))
+  ending = unicode.split_suffix_where(before, is_outside_word).1
+  is_beside_chinese_or_japanese(before, after, is_outside_word)
+    or ending.chars.any(is_dash)
+    or (ending.chars.any(is_pause) and not is_in_number(before, after, is_outside_word))
 }
