@@ -1,10 +1,8 @@
 // A story with everything in its place, checked and ready to draw.
 import random { Rng }
-import ./clearance {
-  Ring, is_beside, is_clear, is_nearest_to, joins, names_are_clear, tracks_meet_only_at_stations,
-}
-import ./geometry { Point, Shape }
+import ./geometry { Point }
 import ./ground
+import ./inspection { check, has_no_stray_name, is_faithful, is_legible, names_are_beside_rings }
 import ./labels { Label, label, memory_style }
 import ./layout { Layout, arrange, resume }
 import ./network { Network, are_unique, sketch }
@@ -47,14 +45,6 @@ pub fn invent(edit rng: Rng) -> Chart {
       return chart
     }
   }
-}
-
-fn check(chart: Chart) {
-  claim is_legible(chart) and is_faithful(chart) and has_no_stray_name(chart)
-
-  if not is_legible(chart) { panic("the layout broke a rule of the drawing") }
-  if not is_faithful(chart) { panic("the layout isn't of this network") }
-  if not names_are_beside_rings(chart) { panic("a name is beside the wrong station") }
 }
 
 // The same town, for a real wedding.
@@ -153,7 +143,7 @@ fn furnish(
   proved require are_unique(network.nodes) and network.follows(story.journeys)
 
   terrain = Terrain {
-    dry: station_names(layout) + markers(network, layout) + [ground.aisle],
+    dry: layout.station_names() + layout.markers(network) + [ground.aisle],
     runs: layout.runs,
     landings: landings(network, layout),
   }
@@ -171,7 +161,7 @@ fn landscape(
   course: [Point],
   districts: [Feature]?,
 ) -> List<Feature>? {
-  var taken = station_names(layout) + obstacles(network, layout) + [ground.aisle]
+  var taken = layout.station_names() + layout.obstacles(network) + [ground.aisle]
   river_name = try scenery.river_name(edit rng, course, taken)
   taken.extend(river.reaches(course).map(reach => reach.grown(river.half_width)))
 
@@ -185,76 +175,6 @@ fn landscape(
   }
 
   placed + [river_name, trees]
-}
-
-// The aisle counts as one large name, since the vow is written in it.
-pub fn is_legible(chart: Chart) -> Bool {
-  names = station_names(chart.layout) + chart.scenery.map(feature => feature.box)
-  names.all(name => name.is_inside(ground.frame))
-    and names_are_clear(names + [ground.aisle], obstacles(chart.network, chart.layout))
-    and tracks_meet_only_at_stations(chart.layout.runs)
-}
-
-// Checks what `is_legible` takes on trust: that the layout's tracks and boxes are those of the
-// network's links and the stations' labels.
-pub fn is_faithful(chart: Chart) -> Bool {
-  Layout { spots, runs } = chart.layout
-  discs = markers(chart.network, chart.layout)
-  for index, link in chart.network.links {
-    track = runs.filter(run => run.link == index)
-    if not joins(track, spots[link.from].at, spots[link.to].at) { return false }
-    for node, ring in discs {
-      if node == link.from or node == link.to { continue }
-      if not is_clear(ring, track.map(run => run.shape())) { return false }
-    }
-  }
-
-  for node, Label { block, .. } in chart.labels {
-    box = spots[node].label
-    if box.x.high - box.x.low < block.width or box.y.high - box.y.low < block.height {
-      return false
-    }
-  }
-
-  names_are_clear(discs, [])
-}
-
-// Every name is nearer to its own ring than to any other. Ah's is left out, as it's inside its
-// ring.
-spec fn has_no_stray_name(chart: Chart) -> Bool {
-  every node in 1..chart.network.nodes.size {
-    is_nearest_to(name_box(chart, node), node, rings(chart.network, chart.layout))
-  }
-}
-
-fn names_are_beside_rings(chart: Chart) -> Bool {
-  claim if result { has_no_stray_name(chart) }
-
-  all_rings = rings(chart.network, chart.layout)
-  every node in 1..all_rings.size { is_beside(name_box(chart, node), node, all_rings) }
-}
-
-fn name_box(chart: Chart, node: Int) -> Shape {
-  spot = chart.layout.spots[node]
-  chart.labels[node].name_box(spot.label, spot.side.is_east)
-}
-
-fn rings(network: Network, layout: Layout) -> List<Ring> {
-  List.filled_by(network.nodes.size, node => {
-    Ring { centre: layout.spots[node].at, radius: network.nodes[node].radius() }
-  })
-}
-
-// This leaves out Ah, whose name is inside its ring.
-fn station_names(layout: Layout) -> List<Shape> { layout.spots[1..].map(spot => spot.label) }
-
-fn markers(network: Network, layout: Layout) -> List<Shape> {
-  rings(network, layout).map(ring => Shape.disc(ring.centre, ring.radius))
-}
-
-// All that a name has to keep off, apart from other names.
-fn obstacles(network: Network, layout: Layout) -> List<Shape> {
-  layout.runs.map(run => run.shape()) + markers(network, layout)
 }
 
 // Where the stations are that have to be beside the river.

@@ -1,6 +1,6 @@
 import random
-import ./clearance { Run }
-import ./geometry { origin }
+import ./clearance { Run, joins }
+import ./geometry { Shape, origin }
 import ./long_names { everyone_called, longest }
 import ./seeded { chart_of }
 
@@ -65,7 +65,7 @@ test "the last check refuses a name that's nearer to another ring, or to Ah's" {
 
   for other in [0, 1, 3] {
     var stray = copy chart
-    ring = rings(chart.network, chart.layout)[other]
+    ring = chart.layout.rings(chart.network)[other]
     block = chart.labels[2].block
     corner = ring.centre.moved(ring.radius + 14, -13)
     stray.layout.spots[2].label = Shape.box(corner, block.width, block.height)

@@ -32,6 +32,24 @@ pub data Spot { at: Point, label: Shape, side: Side }
 // There's a spot for each node. `runs` are in the order of the links, and of travel along each.
 pub data Layout { spots: List<Spot>, runs: List<Run> }
 
+pub fn Layout.rings(self, network: Network) -> List<Ring> {
+  List.filled_by(network.nodes.size, node => {
+    Ring { centre: @spots[node].at, radius: network.nodes[node].radius() }
+  })
+}
+
+// This leaves out Ah, whose name is inside its ring.
+pub fn Layout.station_names(self) -> List<Shape> { @spots[1..].map(spot => spot.label) }
+
+pub fn Layout.markers(self, network: Network) -> List<Shape> {
+  @rings(network).map(ring => Shape.disc(ring.centre, ring.radius))
+}
+
+// All that a name has to keep off, apart from other names.
+pub fn Layout.obstacles(self, network: Network) -> List<Shape> {
+  @runs.map(run => run.shape()) + @markers(network)
+}
+
 // Stations stand on a grid of this pitch.
 const pitch = 40
 const moves = 40_000
