@@ -1,25 +1,26 @@
-// A story with everything in its place, checked and ready to draw.
+// Searches for a place for everything in a story. `inspection` then checks what was found.
 import random { Rng }
 import ./geometry { Point }
 import ./ground
 import ./inspection { check, has_no_stray_name, is_faithful, is_legible, names_are_beside_rings }
 import ./labels { Label, label, memory_style }
-import ./layout { Layout, arrange, resume }
+import ./layout { Draft, Layout, arrange, resume }
 import ./network { Network, are_unique, sketch }
 import ./particulars { Particulars }
 import ./river { Terrain }
 import ./routes { are_five_lines }
-import ./scenery { Feature }
+import ./scenery { Feature, Scenery }
 import ./story { Story }
 
+// A story with everything in its place, ready to draw.
 pub type Chart {
   pub readonly story: Story,
   pub readonly network: Network,
   pub readonly labels: List<Label>,  // For each node.
   pub readonly layout: Layout,
   pub readonly river: List<Point>,
-  pub readonly scenery: List<Feature>,  // The districts, and then the river's name and the limes.
-  pub readonly memory_size: Int = memory_style.size,
+  pub readonly scenery: Scenery,
+  pub readonly memory_size: Int,
   before_river: Rng,  // Gives the river the same valley and name, if it has to be laid again.
 }
   // Only a Chart can be drawn, so these hold of every map.
@@ -47,6 +48,26 @@ pub fn invent(edit rng: Rng) -> Chart {
   }
 }
 
+fn attempt(edit rng: Rng, story: Story) -> Chart? {
+  proved require story.is_sound()
+
+  network = sketch(edit rng, story.journeys)
+  contents = Contents.new(story, network, memory_style.size)
+  draft = try arrange(edit rng, network, contents.labels)
+  chart = try contents.furnish(edit rng, draft.finish())
+  if names_are_beside_rings(chart) { return chart }
+
+  // Which try works out, and where it leaves `rng`, decide a seed's story and its built-in vow. So
+  // mending comes after both, and draws from copies. The river and districts keep their names.
+  var spare = copy rng
+  contents.mend(
+    edit spare,
+    draft,
+    List.filled_by(mending_rounds, round => round),
+    chart.before_river,
+  )
+}
+
 // The same town, for a real wedding.
 pub fn Chart.retold(self, given: Particulars) -> Chart {
   claim if succeeds {
@@ -70,8 +91,12 @@ pub fn Chart.retold(self, given: Particulars) -> Chart {
   }
 }
 
-// Every third round of mending is tried, as far as this one, before the memories are set smaller.
+// How far the mending goes before the memories are set smaller.
 const refitting_rounds = 24
+
+// Each round loosens only a little more of the town than the last, and long names may need most of
+// it loosened. Skipping rounds gets that far in fewer tries, each of which is slow.
+const refitting_stride = 3
 
 // Labels that cover more than a quarter of the map seldom fit, and it's slow to find that out.
 const most_label_area = ground.half_width * ground.half_height
@@ -84,17 +109,45 @@ fn Chart.refitted(self, edit rng: Rng, tale: Story, memory_size: Int, rounds: In
   proved require tale.is_sound() and @network.follows(tale.journeys)
   claim if result is some(chart) { identical(chart.story, tale) }
 
-  labels = @network.nodes.map(node => label(tale, node.site, memory_size))
-  if labels.sum(each => each.block.width * each.block.height) > most_label_area { return none }
+  contents = Contents.new(tale, @network, memory_size)
+  area = contents.labels.sum(each => each.block.width * each.block.height)
+  if area > most_label_area { return none }
 
-  draft = resume(@network, labels, @layout)
-  districts = @scenery[..@scenery.size - 2]
-  for round in 0..rounds by 3 {
-    mended = (draft.mended(edit rng, round) else continue).finish()
-    if leaves_the_zones(@layout, mended) { continue }
-    var again = copy @before_river
-    chart = furnish(edit again, tale, @network, labels, mended, districts) else continue
-    return Chart { ..chart, memory_size }
+  draft = resume(@network, contents.labels, @layout)
+  tried = List.filled_by(rounds.ceil_div(refitting_stride), i => i * refitting_stride)
+  contents.mend(edit rng, draft, tried, @before_river, earlier: self)
+}
+
+// All that the search has to find room for, apart from the river and the scenery.
+data Contents { story: read Story, network: read Network, labels: List<Label>, memory_size: Int }
+
+fn Contents.new(story: Story, network: Network, memory_size: Int) -> Contents {
+  labels = network.nodes.map(node => label(story, node.site, memory_size))
+  Contents { story, network, labels, memory_size }
+}
+
+spec fn Contents.is_sound(self) -> Bool {
+  @story.is_sound() and are_unique(@network.nodes) and @network.follows(@story.journeys)
+}
+
+// Mends the draft afresh in each of these rounds, until one has room for the river and the scenery
+// too. If it's from an `earlier` chart, that keeps its districts, and its stations in the zones.
+fn Contents.mend(
+  self,
+  edit rng: Rng,
+  draft: Draft,
+  rounds: [Int],
+  before_river: Rng,
+  earlier: read Chart? = none,
+) -> Chart? {
+  proved require @is_sound()
+  claim if result is some(chart) { identical(chart.story, @story) }
+
+  for round in rounds {
+    layout = (draft.mended(edit rng, round) else continue).finish()
+    if earlier is some(before) and leaves_the_zones(before.layout, layout) { continue }
+    var again = copy before_river
+    if @furnish(edit again, layout, earlier?.scenery.districts) is some(chart) { return chart }
   }
 
   none
@@ -108,50 +161,30 @@ fn leaves_the_zones(before: Layout, after: Layout) -> Bool {
   }
 }
 
-fn attempt(edit rng: Rng, story: Story) -> Chart? {
-  proved require story.is_sound()
-
-  network = sketch(edit rng, story.journeys)
-  labels = network.nodes.map(node => label(story, node.site))
-  draft = try arrange(edit rng, network, labels)
-  chart = try furnish(edit rng, story, network, labels, draft.finish())
-  if names_are_beside_rings(chart) { return chart }
-
-  // Which try works out, and where it leaves `rng`, decide a seed's story and its built-in vow. So
-  // mending comes after both, and draws from copies. The river and districts keep their names.
-  var spare = copy rng
-  for round in 0..mending_rounds {
-    mended = draft.mended(edit spare, round) else continue
-    var again = copy chart.before_river
-    if furnish(edit again, story, network, labels, mended.finish()) is some(found) { return found }
-  }
-
-  none
-}
-
 // Adds the river and the scenery, or returns none if there's no room for them. It invents the
 // districts, unless they're given.
-fn furnish(
-  edit rng: Rng,
-  story: Story,
-  network: Network,
-  labels: [Label],
-  layout: Layout,
-  districts: [Feature]? = none,
-) -> Chart? {
-  proved require story.is_sound()
-  proved require are_unique(network.nodes) and network.follows(story.journeys)
+fn Contents.furnish(self, edit rng: Rng, layout: Layout, districts: [Feature]? = none) -> Chart? {
+  proved require @is_sound()
 
   terrain = Terrain {
-    dry: layout.station_names() + layout.markers(network) + [ground.aisle],
+    dry: layout.station_names() + layout.markers(@network) + [ground.aisle],
     runs: layout.runs,
-    landings: landings(network, layout),
+    landings: landings(@network, layout),
   }
 
   before_river = copy rng
   course = try river.course(edit rng, terrain)
-  features = try landscape(edit rng, network, layout, course, districts)
-  Chart { story, network, labels, layout, river: course, scenery: features, before_river }
+  found = try landscape(edit rng, @network, layout, course, districts)
+  Chart {
+    story: @story,
+    network: @network,
+    labels: @labels,
+    layout,
+    river: course,
+    scenery: found,
+    memory_size: @memory_size,
+    before_river,
+  }
 }
 
 fn landscape(
@@ -160,7 +193,7 @@ fn landscape(
   layout: Layout,
   course: [Point],
   districts: [Feature]?,
-) -> List<Feature>? {
+) -> Scenery? {
   var taken = layout.station_names() + layout.obstacles(network) + [ground.aisle]
   river_name = try scenery.river_name(edit rng, course, taken)
   taken.extend(river.reaches(course).map(reach => reach.grown(river.half_width)))
@@ -174,7 +207,7 @@ fn landscape(
     none => scenery.districts(edit rng, taken)
   }
 
-  placed + [river_name, trees]
+  Scenery { districts: placed, river_name, limes: trees }
 }
 
 // Where the stations are that have to be beside the river.

@@ -18,7 +18,7 @@ test "the last check refuses a track through a label, the vow, a district or ano
 
   in_label = chart.layout.spots[2].label.centre()
   on_track = chart.layout.runs[0].shape().centre()
-  for at in [in_label, origin.moved(0, -500), chart.scenery[0].box.centre(), on_track] {
+  for at in [in_label, origin.moved(0, -500), chart.scenery.districts[0].box.centre(), on_track] {
     expect not is_legible(chart.with_track(at, at.moved(1, 0)))
   }
 }
@@ -83,7 +83,7 @@ test "a town and a date move nothing" {
 }
 
 fn Chart.scenery_names(self) -> List<Text> {
-  @scenery.flat_map(feature => feature.name.rows.map(row => row.text)).sorted()
+  @scenery.features().flat_map(feature => feature.name.rows.map(row => row.text)).sorted()
 }
 
 test "room is made for the longest names, and the river and districts keep theirs" {

@@ -26,7 +26,7 @@ pub fn map(chart: Chart, plan: [Zone]) -> Html {
   tracks = List.filled_by(chart.network.links.size, link => track(chart, link))
   stations = List.filled_by(chart.network.nodes.size, node => station(chart, node))
   water = svg.stroke(svg.rounded(chart.river, 60), water_colour, 2 * river.half_width)
-  features = chart.scenery.map(each => feature(each))
+  features = chart.scenery.features().map(each => feature(each))
   "{zone_rings(plan)}{svg.group("river", [water])}{features}{zone_captions(plan)}{tracks}{stations}"
 }
 

@@ -18,7 +18,7 @@ pub fn check(chart: Chart) {
 
 // The aisle counts as one large name, since the vow is written in it.
 pub fn is_legible(chart: Chart) -> Bool {
-  names = chart.layout.station_names() + chart.scenery.map(feature => feature.box)
+  names = chart.layout.station_names() + chart.scenery.features().map(feature => feature.box)
   names.all(name => name.is_inside(ground.frame))
     and names_are_clear(names + [ground.aisle], chart.layout.obstacles(chart.network))
     and tracks_meet_only_at_stations(chart.layout.runs)

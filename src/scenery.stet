@@ -17,6 +17,10 @@ pub const glyph_height = 50
 // A row of glyphs over a name, either of which may be empty.
 pub data Feature { glyphs: List<Glyph>, name: Block, box: Shape }
 
+pub data Scenery { districts: List<Feature>, river_name: Feature, limes: Feature }
+
+pub fn Scenery.features(self) -> List<Feature> { @districts + [@river_name, @limes] }
+
 const district_names: List<Text> = [
   "Old Tickle", "Upper Sniffing", "Nether Twitch", "Catkin Fields", "Hanky Park", "Little Wrinkle",
   "Great Itching", "Eyewater", "Mothball Heath", "Bated Breath", "Gesundheit", "Dander Green",
