@@ -2,6 +2,7 @@ import random
 import ./family { dated_roles }
 import ./particulars { Particulars, Refusal }
 import ./seeded { story_of }
+import ./transcript { text_of }
 
 fn Story.verdict(self, pairs: [(Role, Int)]) -> Contradiction? {
   given = Map.of_pairs(pairs)
@@ -69,7 +70,7 @@ test "nobody is too old" {
 // The earliest year that the finished text speaks of this person in, above Who's Who. The rows
 // under an undated heading are of the wedding.
 fn first_year_in(tale: Story, role: Role) -> Int? {
-  text = tale.text(0).cut_text("\nThe couple\n").0
+  text = text_of(tale).cut_text("\nThe couple\n").0
   wedding = year(tale.family.wedding)
   var years = List<Int>(), now = wedding
   for row in text.lines()[1..] {

@@ -5,6 +5,7 @@ import ./family { Family }
 import ./people { Role }
 import ./scenes { Scene }
 import ./seeded { family_of, story_of }
+import ./transcript { text_of }
 
 fn whos_who(family: Family) -> Text { family.histories().map(history => history.text).join(" ") }
 
@@ -128,7 +129,7 @@ test "every cue is in some memory, and every milestone's memory has a cue" {
 
 test "the text gives each memory its own date, and ends with the histories" (seed: u32) {
   tale = story_of(seed)
-  text = tale.text(seed)
+  text = text_of(tale)
   expect date_after(text, "{tale.town},") == tale.family.wedding
   for journey in tale.journeys {
     for stop in journey.stops {

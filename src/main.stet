@@ -7,6 +7,7 @@ import ./family
 import ./particulars { Particulars, Refusal }
 import ./poster
 import ./story
+import ./transcript
 import ./vow
 
 // Invents a town, and draws a transit map, as SVG, of how every speck in one wedding sneeze got
@@ -115,8 +116,7 @@ fn compose(seed: u64, supplied: vow.Phrases?, given: Particulars, as_text: Bool)
   town = chart.invent(edit rng)
   phrases = supplied else vow.usual(edit rng)
   if as_text {
-    tale = given.retell(town.story)
-    tale.text(seed) + vow.listing(vow.spoken(phrases, tale.family))
+    transcript.render(given.retell(town.story), phrases, seed)
   } else {
     poster.render(town, given, phrases, seed)
   }

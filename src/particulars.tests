@@ -3,6 +3,7 @@ import ./carriers { Carrier }
 import ./people { Bearer, Role }
 import ./scenes { Scene }
 import ./seeded { story_of }
+import ./transcript { text_of }
 import ./vow
 import ./wording
 
@@ -34,8 +35,8 @@ test "a date changes nothing but the years, and all by as much" (seed: u32, wedd
   var years = 200
   while invented.family.wedding + 12 * years > wedding { years -= 1 }
 
-  before = invented.text(0)
-  after = Particulars { wedding }.retell(invented).text(0)
+  before = text_of(invented)
+  after = text_of(Particulars { wedding }.retell(invented))
   expect after.lines()[0].ends_with(", {date(wedding)} (Map No. 0)")
   expect after.lines()[1..].join("\n") == years_later(before.lines()[1..].join("\n"), years)
 }
@@ -61,8 +62,8 @@ test "a town needs a letter, and can't have a control character or a stray byte"
 
 test "a town changes nothing but its own name" (seed: u32) {
   invented = story_of(seed)
-  expect Particulars { town: "Ely" }.retell(invented).text(0)
-    == invented.text(0).replace(invented.town, "Ely")
+  expect text_of(Particulars { town: "Ely" }.retell(invented))
+    == text_of(invented).replace(invented.town, "Ely")
 }
 
 test "a name replaces the invented one everywhere, and changes nothing else" (seed: u32) {
@@ -71,8 +72,8 @@ test "a name replaces the invented one everywhere, and changes nothing else" (se
   name = "[groom] [bride] [, Jr. | & <"
   tale = Particulars { names: Map.of_pairs([(bearer, name)]) }.retell(invented)
   phrases = vow.phrases("I, [bride], take you, [groom], always") else panic("it has words")
-  before = invented.text(0) + vow.listing(vow.spoken(phrases, invented.family))
-  after = tale.text(0) + vow.listing(vow.spoken(phrases, tale.family))
+  before = transcript.render(invented, phrases, 0)
+  after = transcript.render(tale, phrases, 0)
 
   replaced = invented.family.names[bearer]
   expect after.replace(name, replaced) == before
@@ -140,8 +141,8 @@ test "a birth changes its own year, which the wedding doesn't move, and nothing 
   real = life.born / 12 - 3
 
   tale = Particulars { wedding, births: Map.of_pairs([(role, real)]) }.retell(invented)
-  expect tale.text(0).count("{lead}{real}") == 1
-  expect tale.text(0) == usual.text(0).replace("{lead}{life.born / 12}", "{lead}{real}")
+  expect text_of(tale).count("{lead}{real}") == 1
+  expect text_of(tale) == text_of(usual).replace("{lead}{life.born / 12}", "{lead}{real}")
 }
 
 test "nobody who marries before 25 fits any map" (seed: u32, wedding: WeddingMonth) {

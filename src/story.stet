@@ -1,6 +1,6 @@
 // A town, its people, and the journeys of the specks through their past.
 import random { Rng }
-import ./calendar { Month, date, year }
+import ./calendar { Month, year }
 import ./chance { one_of, shuffled }
 import ./family { Births, Family }
 import ./journey { Journey, Stop }
@@ -287,23 +287,3 @@ pub fn Story.journeys_by_speck(self) -> List<Journey> {
 }
 
 pub fn Closure.notice(self) -> Text { "Demolished {year(@month)}, now {@successor}" }
-
-// The whole story as plain text.
-pub fn Story.text(self, seed: u64) -> Text {
-  var text = "All Lines to the Sneeze: {@town}, {date(@family.wedding)} (Map No. {seed})\n"
-  for journey in @journeys_by_speck() {
-    text.add("\n{journey.speck.title} Line\n")
-    for stop in journey.stops {
-      station = @stations[stop.scene.place]
-      closed = if station.closure is some(closure) { " ({closure.notice()})" } else { "" }
-      text.add("  {station.name}, {date(stop.month)}{closed}\n")
-      text.add("    {@tell(stop.scene.memory)}\n    Onward {@tell(stop.scene.to.ride)}.\n")
-    }
-
-    text.add("  Ah\n    {@tell(journey.carrier().arrival)}\n")
-  }
-
-  text.add("\nAh\n  {@tell(@sneeze)}\nBless You\n  {@tell(@blessing)}\n")
-  for history in @family.histories() { text.add("\n{history.title}\n  {history.text}\n") }
-  text
-}

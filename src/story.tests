@@ -1,4 +1,5 @@
 import ./seeded { story_of }
+import ./transcript { text_of }
 
 test "Pollen starts at the quarrel, and Dust in the wardrobe after the father has died" (
   seed: u32,
@@ -92,13 +93,13 @@ test "the check finds each kind of contradiction" {
 }
 
 test "a glove that she wore in April hasn't wintered in an umbrella by May" {
-  text = story_of(699).text(699)
+  text = text_of(story_of(699))
   expect text.contains("The Glaciarium, April 2000") and text.contains("Lost Property, May 2000")
   expect not text.contains("wintered")
 }
 
 test "Tilly, who is three on map 67, isn't at a sports day" {
-  text = story_of(67).text(67)
+  text = text_of(story_of(67))
   expect text.contains("Tilly (b. 2003)") and text.contains("Inkwell Road School, July 2006")
   expect text.contains("Tilly won nothing at the fête, so Maeve cut a yard of blue ribbon and")
 }

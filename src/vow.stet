@@ -28,23 +28,6 @@ pub fn spoken(phrases: Phrases, family: Family) -> Phrases {
   })
 }
 
-// The end of the plain text, with a line for each zone.
-pub fn listing(phrases: Phrases) -> Text {
-  var text = "\nThe vow\n"
-  for phrase in phrases {
-    text.add("  ")
-    for char in phrase.chars { text.push_char(as_drawn(char)) }
-    text.push('\n')
-  }
-
-  text
-}
-
-// The map shows a replacement for each character that XML forbids.
-fn as_drawn(char: Char) -> Char {
-  if char < ' ' or char is '\u{fffe}' | '\u{ffff}' { '\u{fffd}' } else { char }
-}
-
 // A phrase with more words than this is more than a breath, and is divided evenly.
 const words_in_a_breath = 10
 

@@ -180,13 +180,6 @@ test "another pause after a title or initials still ends the phrase" {
 expect split("誓います。Dr. Cole") == "誓います。/Dr. Cole"
 expect split("私はJ. Cole") == "私はJ. Cole"
 
-expect listing(["I do,", "and \u{1b}[2J"]) == "\nThe vow\n  I do,\n  and \u{fffd}[2J\n"
-
-test "each phrase is listed on a line of its own" (words: List<Text>) {
-  found = phrases(words.join(", ")) else return
-  expect listing(found).lines().size == 2 + found.size
-}
-
 expect split("我愿意……永远爱你——直到永远。") == "我愿意……/永远爱你——/直到永远。"
 expect split("我愿意。……永远爱你") == "我愿意。……/永远爱你"
 expect split("我愿意,永远爱你") == "我愿意,/永远爱你"
