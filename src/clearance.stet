@@ -69,7 +69,7 @@ pub fn is_beside(name: Shape, own: Size, rings: [Ring]) -> Bool {
   every other in 0..rings.size { other == own or rings[other].gap(name) >= least }
 }
 
-// A straight piece of the track between two stations. `link` says which track.
+// A straight stretch of the track between two stations. `link` says which track.
 pub data Run { from: Point, to: Point, link: Size, stations: (Point, Point) }
 
 pub fn Run.shape(self) -> Shape { Shape.between(@from, @to) }

@@ -44,7 +44,7 @@ fn Range.grown(self, margin: Int) -> Range { Range { low: @low - margin, high: @
 fn Range.gap(self, other: Range) -> Int { max(other.low - @high, @low - other.high) }
 
 // A convex shape with up to eight sides, given by its ranges of x, y, x + y and x - y. A box, a
-// straight piece of track and a station's ring all have one, so a single test keeps them apart.
+// straight run of track and a station's ring all have one, so a single test keeps them apart.
 pub data Shape { x: Range, y: Range, sum: Range, difference: Range }
 
 pub spec fn Shape.has(self, point: Point) -> Bool {

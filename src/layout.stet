@@ -118,9 +118,9 @@ fn Draft.anneal(edit self, edit rng: Rng, nodes: [Int], move_count: Int) {
 
 // Something that takes up room. A straight link has nothing in the slot for its second run.
 type Kind = label(Size) | marker(Size) | run(Run) | aisle | nothing
-data Piece { kind: Kind, shape: Shape }
+data Footprint { kind: Kind, shape: Shape }
 
-const no_piece = Piece { kind: :nothing, shape: Shape.between(origin, origin) }
+const no_footprint = Footprint { kind: :nothing, shape: Shape.between(origin, origin) }
 
 pub type Draft {
   network: read Network,
@@ -130,8 +130,8 @@ pub type Draft {
   slants_first: List<Bool>,   // For each link.
   links_at: List<List<Int>>,  // For each node.
   // Two for each node, then two for each link, and then those that never move.
-  pieces: List<Piece>,
-  slots: List<List<Int>>,     // For each node, the pieces that move with it.
+  footprints: List<Footprint>,
+  slots: List<List<Int>>,     // For each node, the footprints that move with it.
   minds_names: Bool = false,  // Whether a stray name counts as a fault.
 }
 
@@ -165,30 +165,35 @@ fn Draft.new(network: Network, labels: [Label]) -> Draft {
     }),
     slants_first: List.filled(network.links.size, true),
     links_at,
-    pieces: List.filled(run_slot(network, network.links.size), no_piece),
+    footprints: List.filled(run_slot(network, network.links.size), no_footprint),
     slots,
   }
 
-  draft.pieces.push(Piece { kind: :aisle, shape: ground.aisle })
+  draft.footprints.push(Footprint { kind: :aisle, shape: ground.aisle })
   for node in 0..network.nodes.size { draft.place(node) }
   draft
 }
 
-// Brings a node's pieces up to date.
+// Brings a node's footprints up to date.
 fn Draft.place(edit self, node: Size) {
   if node != terminus {
-    @pieces[label_slot(node)] = Piece { kind: :label(node), shape: @label_box(node) }
+    @footprints[label_slot(node)] = Footprint { kind: :label(node), shape: @label_box(node) }
   }
 
   marker = Shape.disc(@at[node], @network.nodes[node].radius())
-  @pieces[label_slot(node) + 1] = Piece { kind: :marker(node), shape: marker }
+  @footprints[label_slot(node) + 1] = Footprint { kind: :marker(node), shape: marker }
   for i in 0..@links_at[node].size {
     link = @links_at[node][i]
     (from, turn, to) = @route(link)
     for half, (start, end) in [(from, turn), (turn, to)] {
       run = Run { from: start, to: end, link, stations: (from, to) }
-      piece = if start == end { no_piece } else { Piece { kind: :run(run), shape: run.shape() } }
-      @pieces[run_slot(@network, link) + half] = piece
+      footprint = if start == end {
+        no_footprint
+      } else {
+        Footprint { kind: :run(run), shape: run.shape() }
+      }
+
+      @footprints[run_slot(@network, link) + half] = footprint
     }
   }
 }
@@ -267,7 +272,7 @@ fn Draft.straying(self, node: Int) -> Int {
 
 // The cost of one node's name being too near to the other's ring.
 fn Draft.mix_up(self, named: Int, other: Int) -> Int {
-  name = @labels[named].name_box(@pieces[label_slot(named)].shape, @sides[named].is_east)
+  name = @labels[named].name_box(@footprints[label_slot(named)].shape, @sides[named].is_east)
   breach(@ring(named).gap(name) + name_lead - @ring(other).gap(name))
 }
 
@@ -275,30 +280,30 @@ fn Draft.ring(self, node: Int) -> Ring {
   Ring { centre: @at[node], radius: @network.nodes[node].radius() }
 }
 
-// The cost of the rules that these pieces break.
+// The cost of the rules that these footprints break.
 fn Draft.breaches(self, slots: [Int], budget: Int) -> Int {
   var cost = 0
   for slot in slots {
     if cost > budget { break }
-    piece = @pieces[slot]
-    if piece.kind is :nothing { continue }
-    cost += breach(piece.shape.overhang(ground.frame))
-    for index, other in @pieces {
-      if index == slot or piece.shape.is_far_from(other.shape, most_room) { continue }
+    footprint = @footprints[slot]
+    if footprint.kind is :nothing { continue }
+    cost += breach(footprint.shape.overhang(ground.frame))
+    for index, other in @footprints {
+      if index == slot or footprint.shape.is_far_from(other.shape, most_room) { continue }
 
       // This pair has its turn the other way round.
       if index < slot and slots.has(index) { continue }
-      cost += crowding(piece, other)
+      cost += crowding(footprint, other)
     }
   }
 
   cost
 }
 
-// No two pieces need more room between them than this.
+// No two footprints need more room between them than this.
 const most_room = 60
 
-fn crowding(a: Piece, b: Piece) -> Int {
+fn crowding(a: Footprint, b: Footprint) -> Int {
   room = match (a.kind, b.kind) {
     (:nothing, _) | (_, :nothing) => return 0
     (:run(ours), :run(theirs)) => {
@@ -382,6 +387,6 @@ pub fn Draft.finish(self) -> Layout {
     spots: List.filled_by(@at.size, node => {
       Spot { at: @at[node], label: @label_box(node), side: @sides[node] }
     }),
-    runs: @pieces.filter_map(piece => if piece.kind is :run(run) { run } else { none }),
+    runs: @footprints.filter_map(footprint => if footprint.kind is :run(run) { run } else { none }),
   }
 }
