@@ -216,15 +216,10 @@ pub spec fn Family.bears_out(self, role: Role, whereabouts: Whereabouts, month: 
 }
 
 pub fn Family.whereabouts(self, role: Role, month: Month) -> Whereabouts {
-  // Nobody goes around the town before they're born, after they've died or while they're at sea.
-  claim if result == :about {
-    @life(role).born < month
-      and not (@life(role).died is some(died) and died <= month)
-      and not (role == :groom and @sailed < month < @returned)
-  }
-
   // Nobody is mourned while they're alive.
   claim (result == :late) == (@life(role).died is some(died) and died <= month)
+
+  // Nobody goes around the town before they're born, after they've died or while they're at sea.
   claim @bears_out(role, result, month)
 
   life = @life(role)
