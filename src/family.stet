@@ -228,8 +228,8 @@ pub fn Family.whereabouts(self, role: Role, month: Month) -> Whereabouts {
     if month >= died - illness_months { return :ailing }
   }
 
-  if month < life.born + infancy_months { return :not_yet }
   if role == :dog and month < @adopted { return :not_yet }
+  if month < life.born + infancy_months { return :not_yet }
   if role == :groom and @sailed < month < @returned { return :absent }
   :about
 }
