@@ -12,8 +12,9 @@ const clergy = "Canon|Dean|Deacon|Rector|Curate|Verger|Sexton|Prior|Friar|Provos
 // two rows, so that two people never share one.
 //
 // A row is all that it takes for someone to be invented, tagged in a memory and given a real name.
-// The compiler then asks for them in `Family.called`, and the tests in Who's Who and --help. But
-// each row draws random numbers, so a new one gives every map number another story.
+// The compiler then asks for them in `Family.called`, and the tests in Who's Who and --help. To
+// take --born, they go in `dated_roles` too. But each row draws random numbers, so a new one gives
+// every map number another story.
 pub table Role | word: Str = name | age: Int | spares: Str | names: Str {
   bride        | _                | 32       | women       | "Ada|Nell|Imogen|Priya|Marta|Hattie|Bronwen|Cleo|Thea|Maeve|Yasmin|Josie"
   groom        | _                | 33       | men         | "Tom|Felix|Owen|Idris|Jonah|Rafi|Callum|Ned|Anton|Kit|Emeka|Hugh"
